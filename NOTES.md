@@ -1,0 +1,18 @@
+# Notes
+
+## Open questions
+- **What is the lookback period measured from?** SPEC.md doesn't say. Measured from the newest
+  timestamp alone, one item dated 2099 would make the marker skip everything until then. Measured
+  from the clock alone, a source that stalls would lose its backlog. So the caller also says when
+  each fetch started, and the period is measured back from the earlier of the two.
+- **Which items does a size limit cut off?** That depends on the source's order, and a list of tied
+  timestamps doesn't show it. So the caller states the order, and there's no default.
+
+## Rules that must always hold
+1. I never miss a version that shows up within the lookback period of its timestamp, as long as the
+   source still has it when I ask.
+2. I never get the same version of an item twice.
+3. The marker never passes a timestamp whose items may have been cut off.
+4. If a full fetch gets me nowhere, I'm told that I'm stuck, and I'm never told so otherwise.
+5. My marker stays small: it remembers nothing from before the lookback period.
+6. An item that's dated in the future can't make me miss others.
