@@ -7,6 +7,10 @@ pub module
 
 must only panic explicitly
 
+// How long after its timestamp an item or an edit may show up at the source, and still be
+// delivered.
+pub type Lookback = Duration where it >= 0s
+
 // What one poll has to tell the next.
 pub type Marker<Id: Key + Copy + Owned, Version: Key + Copy + Owned> {
   // The start of the lookback period. Nothing older is remembered or delivered.
@@ -16,7 +20,11 @@ pub type Marker<Id: Key + Copy + Owned, Version: Key + Copy + Owned> {
 }
 
 // One answer from the source.
-pub data Fetch<Item: Owned> { items: List<Item> }
+pub data Fetch<Item: Owned> {
+  items: List<Item>,
+  // The time just before the request was sent.
+  started_at: Moment,
+}
 
 // An item is `changed` if the marker remembers another version of it. So one that's edited after
 // it has left the lookback period is `new` again.
@@ -30,6 +38,9 @@ pub data Batch<Item: Owned, Id: Key + Copy + Owned, Version: Key + Copy + Owned>
   deliveries: List<Delivery<Item>>,
   // The marker for the next poll.
   marker: Marker<Id, Version>,
+  // How many items were left out for being older than the previous marker's horizon, where there's
+  // no telling whether they were delivered. It's 0 if the source returns only what was asked for.
+  too_old: Int,
 }
 
 // The marker for a first poll, which wants the items whose timestamp is at or after `start`.
@@ -42,6 +53,7 @@ pub fn Marker.fetch_from(self) -> Moment { @horizon }
 pub fn pick<Item: Copy + Owned, Id: Key + Copy + Owned, Version: Key + Copy + Owned>(
   fetch: Fetch<Item>,
   marker: Marker<Id, Version>,
+  lookback: Lookback,
   identity: pure fn(Item) -> Id,
   timestamp: pure fn(Item) -> Moment,
   version: pure fn(Item) -> Version,
@@ -63,5 +75,15 @@ pub fn pick<Item: Copy + Owned, Id: Key + Copy + Owned, Version: Key + Copy + Ow
     }
   }
 
-  Batch { deliveries, marker: Marker { horizon: marker.horizon, seen } }
+  // The clock holds the horizon back from an item that's dated in the future, and the newest item
+  // holds it back while the source is stalled.
+  times = fetch.items.map(timestamp)
+  horizon = match times.max() {
+    some(newest) => max(marker.horizon, min(newest, fetch.started_at) - lookback)
+    none => marker.horizon
+  }
+
+  seen.retain((_, time) => time >= horizon)
+  too_old = times.count(time => time < marker.horizon)
+  Batch { deliveries, marker: Marker { horizon, seen }, too_old }
 }
