@@ -17,14 +17,29 @@ pub type Marker<Id: Key + Copy + Owned, Version: Key + Copy + Owned> {
   pub readonly horizon: Moment,
   // The versions that have been delivered, each with the latest timestamp that it was seen with.
   seen: Map<(Id, Version), Moment>,
+  // This is none when the next fetch starts from the horizon.
+  sweep: Sweep?,
 }
+
+// A run of full fetches, each of which starts where the last one was cut off. Starting each from
+// the horizon would get nowhere once the lookback period held more items than one fetch does.
+data Sweep { started_at: Moment, resume_at: Moment }
+
+// How the source sorts items by timestamp before it applies its size limit.
+pub type Order = oldest_first | newest_first | unordered
 
 // One answer from the source.
 pub data Fetch<Item: Owned> {
   items: List<Item>,
   // The time just before the request was sent.
   started_at: Moment,
+  // Whether a size limit may have cut it short, as in `items.size >= limit`.
+  is_full: Bool,
+  order: Order,
 }
+
+// How much of what was asked for a fetch is sure to hold.
+type Coverage = everything | before(Moment) | nothing
 
 // An item is `changed` if the marker remembers another version of it. So one that's edited after
 // it has left the lookback period is `new` again.
@@ -41,13 +56,27 @@ pub data Batch<Item: Owned, Id: Key + Copy + Owned, Version: Key + Copy + Owned>
   // How many items were left out for being older than the previous marker's horizon, where there's
   // no telling whether they were delivered. It's 0 if the source returns only what was asked for.
   too_old: Int,
+  // Whether items may have been cut off. If so, fetch again without waiting for the next poll.
+  has_more: Bool,
+}
+
+// A full fetch held nothing unseen, and gave no later point to fetch from, so repeating it won't
+// help. The previous marker is still good: fetch from `at` again, with a larger limit.
+pub data Stuck { at: Moment }
+
+Stuck is Shown {
+  fn text(self) -> Text {
+    "a full fetch from {@at} made no progress, and needs a larger limit"
+  }
 }
 
 // The marker for a first poll, which wants the items whose timestamp is at or after `start`.
-pub fn Marker.new(start: Moment) -> Marker<Id, Version> { Marker { horizon: start, seen: Map() } }
+pub fn Marker.new(start: Moment) -> Marker<Id, Version> {
+  Marker { horizon: start, seen: Map(), sweep: none }
+}
 
 // The next fetch has to ask for the items whose timestamp is at or after this.
-pub fn Marker.fetch_from(self) -> Moment { @horizon }
+pub fn Marker.fetch_from(self) -> Moment { @sweep?.resume_at else @horizon }
 
 // Picks the versions that haven't been delivered out of a fetch from `marker.fetch_from()`.
 pub fn pick<Item: Copy + Owned, Id: Key + Copy + Owned, Version: Key + Copy + Owned>(
@@ -57,7 +86,7 @@ pub fn pick<Item: Copy + Owned, Id: Key + Copy + Owned, Version: Key + Copy + Ow
   identity: pure fn(Item) -> Id,
   timestamp: pure fn(Item) -> Moment,
   version: pure fn(Item) -> Version,
-) -> Batch<Item, Id, Version> {
+) -> Batch<Item, Id, Version> fails Stuck {
   var seen = copy marker.seen
   var known = Set.of(seen.map((key, _) => key.0))
   var deliveries = List<Delivery<Item>>()
@@ -75,15 +104,55 @@ pub fn pick<Item: Copy + Owned, Id: Key + Copy + Owned, Version: Key + Copy + Ow
     }
   }
 
-  // The clock holds the horizon back from an item that's dated in the future, and the newest item
-  // holds it back while the source is stalled.
   times = fetch.items.map(timestamp)
-  horizon = match times.max() {
-    some(newest) => max(marker.horizon, min(newest, fetch.started_at) - lookback)
-    none => marker.horizon
+  covered = coverage(times, marker.fetch_from(), fetch.is_full, fetch.order)
+  if covered is :nothing and deliveries.is_empty() { fail Stuck { at: marker.fetch_from() } }
+
+  var next = Marker { horizon: marker.horizon, seen, sweep: marker.sweep }
+  next.advance(covered, times.max(), fetch.started_at, lookback)
+  Batch {
+    deliveries,
+    marker: next,
+    too_old: times.count(time => time < marker.horizon),
+    has_more: covered is not :everything,
+  }
+}
+
+// A full fetch that isn't in the order it should be is sorted by something else, so anything may be
+// missing from it.
+fn coverage(times: [Moment], from: Moment, is_full: Bool, order: Order) -> Coverage {
+  if not is_full { return :everything }
+
+  // Items that tie with the last one may have been cut off, so both comparisons are strict.
+  last = times.last() else return :nothing
+  match order {
+    :oldest_first if last > from and times.is_sorted() => :before(last)
+    :newest_first if last < from and times.reversed().is_sorted() => :everything
+    else => :nothing
+  }
+}
+
+// Moves past what a fetch covered, and forgets what that leaves behind the horizon.
+fn Marker.advance(
+  edit self,
+  covered: Coverage,
+  newest: Moment?,
+  fetch_started_at: Moment,
+  lookback: Lookback,
+) {
+  // Late arrivals can land behind a sweep while it runs. Counting the lookback period from the
+  // sweep's first fetch keeps them ahead of the horizon, where the next sweep finds them.
+  started_at = min(fetch_started_at, @sweep?.started_at else fetch_started_at)
+  match covered {
+    :everything => @sweep = none
+    :before(resume_at) => @sweep = Sweep { started_at, resume_at }
+    :nothing => return
   }
 
-  seen.retain((_, time) => time >= horizon)
-  too_old = times.count(time => time < marker.horizon)
-  Batch { deliveries, marker: Marker { horizon, seen }, too_old }
+  // The clock holds the horizon back from an item that's dated in the future, and the newest item
+  // holds it back while the source is stalled.
+  reached = min(started_at, newest else return)
+  horizon = max(@horizon, reached - lookback)
+  @horizon = horizon
+  @seen.retain((_, time) => time >= horizon)
 }

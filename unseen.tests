@@ -7,13 +7,16 @@ fn at(second: Int) -> Moment { Moment.from_seconds(second) }
 fn row(id: Str, second: Int, version: Int = 1) -> Row { Row { id, second, version } }
 fn start() -> RowMarker { Marker.new(at(0)) }
 
+// `full` says that the fetch hit its size limit, at a source with that order.
 fn poll(
   marker: RowMarker,
   items: List<Row>,
   now: Int = 1000,
   lookback: Lookback = 10s,
+  full: Order? = none,
 ) -> RowBatch {
-  fetch = Fetch { items, started_at: at(now) }
+  order = full else :unordered
+  fetch = Fetch { items, started_at: at(now), is_full: full is not none, order }
   pick(fetch, marker, lookback, r => r.id, r => at(r.second), r => r.version)
 }
 
@@ -106,3 +109,76 @@ test "ties are told apart even with no lookback" {
   expect first.marker.fetch_from() == at(5)
   expect shown(poll(first.marker, [row("b", 5), row("c", 5)], lookback: 0s)) == "new c1"
 }
+
+test "a full fetch resumes at its last timestamp, where ties may have been cut off" {
+  first = poll(start(), [row("a", 30), row("b", 50)], full: :oldest_first)
+  expect first.has_more and first.marker.fetch_from() == at(50)
+  second = poll(first.marker, [row("b", 50), row("c", 50)])
+  expect shown(second) == "new c1"
+  expect not second.has_more and second.marker.fetch_from() == at(40)
+}
+
+test "a full fetch of repeats isn't stuck if it gives a later point to fetch from" {
+  first = poll(start(), [row("a", 1), row("b", 2), row("c", 3)])
+  second = poll(first.marker, [row("a", 1), row("b", 2)], full: :oldest_first)
+  expect shown(second) == "" and second.marker.fetch_from() == at(2)
+}
+
+test "an item that arrives behind a slow run of full fetches is found afterward" {
+  first = poll(start(), [row("a", 95), row("b", 99)], now: 100, full: :oldest_first)
+  second = poll(first.marker, [row("b", 99), row("c", 150)], now: 160, full: :oldest_first)
+  third = poll(second.marker, [row("c", 150)], now: 220)
+  expect third.marker.fetch_from() == at(90)
+
+  items: List<Row> = [row("late", 91), row("a", 95), row("b", 99), row("c", 150)]
+  fourth = poll(third.marker, items, now: 280)
+  expect shown(fourth) == "new late1" and fourth.marker.fetch_from() == at(140)
+}
+
+test "the marker stays small through a long backlog" {
+  var marker = start()
+  for second in 0..200 {
+    items: List<Row> = [row("{second}", second), row("{second + 1}", second + 1)]
+    marker = poll(marker, items, full: :oldest_first).marker
+    expect marker.seen.size <= 11
+  }
+}
+
+test "more ties than fit in a fetch are stuck, until the limit is raised" {
+  ties: List<Row> = [row("a", 5), row("b", 5)]
+  first = poll(start(), ties, full: :oldest_first)
+  expect poll(first.marker, ties, full: :oldest_first) fails Stuck { at: at(5) }
+  expect shown(poll(first.marker, ties + [row("c", 5)])) == "new c1"
+}
+
+test "a full fetch that can't move the marker still delivers what's unseen" {
+  first = poll(start(), [row("a", 0), row("b", 0)], full: each(Order.all))
+  expect shown(first) == "new a1, new b1"
+  expect first.has_more and first.marker.fetch_from() == at(0)
+}
+
+test "a full fetch that's empty, or has only items that weren't asked for, is stuck" {
+  order = each(Order.all)
+  expect poll(start(), [], full: order) fails Stuck { at: at(0) }
+  expect poll(start(), [row("a", -2), row("b", -1)], full: order) fails Stuck { at: at(0) }
+}
+
+test "a full fetch holds the marker unless it's both said and seen to be oldest first" {
+  rising: List<Row> = [row("a", 30), row("b", 50)]
+  order = each(Order.all)
+  items = if order is :unordered { rising } else { rising.reversed() }
+  first = poll(start(), items, full: order)
+  expect shown(first) == "new a1, new b1"
+  expect first.has_more and first.marker.fetch_from() == at(0)
+  expect poll(first.marker, items, full: order) fails Stuck { at: at(0) }
+}
+
+test "a full feed of the latest items is complete once it reaches back past the marker" {
+  batch = poll(start(), [row("c", 50), row("b", 30), row("a", -1)], full: :newest_first)
+  expect not batch.has_more and batch.marker.fetch_from() == at(40)
+  expect poll(start(), [row("c", 50), row("a", 0)], full: :newest_first).has_more
+  expect poll(start(), [row("b", 30), row("c", 50), row("a", -1)], full: :newest_first).has_more
+}
+
+expect "{Stuck { at: at(5) }}"
+  == "a full fetch from 1970-01-01T00:00:05.000Z made no progress, and needs a larger limit"
