@@ -5,6 +5,8 @@
 
 pub module
 
+import json { Json }
+
 must only panic explicitly
 
 // How long after its timestamp an item or an edit may show up at the source, and still be
@@ -20,6 +22,11 @@ pub type Marker<Id: Key + Copy + Owned, Version: Key + Copy + Owned> {
   // This is none when the next fetch starts from the horizon.
   sweep: Sweep?,
 }
+  claim every _, time in @seen { time >= @horizon }, "remembers an item from before its horizon"
+  claim if @sweep is some(sweep) { sweep.resume_at >= @horizon }, "resumes before its horizon"
+
+pub Marker<Id: Json + Key + Copy + Owned, Version: Json + Key + Copy + Owned> is Json
+Marker is Equal
 
 // A run of full fetches, each of which starts where the last one was cut off. Starting each from
 // the horizon would get nowhere once the lookback period held more items than one fetch does.
@@ -108,7 +115,7 @@ pub fn pick<Item: Copy + Owned, Id: Key + Copy + Owned, Version: Key + Copy + Ow
   covered = coverage(times, marker.fetch_from(), fetch.is_full, fetch.order)
   if covered is :nothing and deliveries.is_empty() { fail Stuck { at: marker.fetch_from() } }
 
-  var next = Marker { horizon: marker.horizon, seen, sweep: marker.sweep }
+  var next = Marker { ..marker, seen }
   next.advance(covered, times.max(), fetch.started_at, lookback)
   Batch {
     deliveries,

@@ -1,3 +1,5 @@
+import json
+
 data Row { id: Text, second: Int, version: Int }
 
 type RowMarker = Marker<Text, Int>
@@ -182,3 +184,36 @@ test "a full feed of the latest items is complete once it reaches back past the 
 
 expect "{Stuck { at: at(5) }}"
   == "a full fetch from 1970-01-01T00:00:05.000Z made no progress, and needs a larger limit"
+
+// Users keep markers between runs, so a later release has to go on reading this.
+const saved = `{"horizon":"1970-01-01T00:00:40.000Z",`
+  + `"seen":[[["b",1],"1970-01-01T00:00:50.000Z"]],`
+  + `"sweep":{"started_at":"1970-01-01T00:16:40.000Z","resume_at":"1970-01-01T00:00:50.000Z"}}`
+
+test "a marker that's saved between full fetches carries on where it was" {
+  first = poll(start(), [row("a", 30), row("b", 50)], full: :oldest_first)
+  expect json.encode(first.marker) == saved
+  restored = json.decode<RowMarker>(saved)
+  expect restored.fetch_from() == at(50)
+  expect shown(poll(restored, [row("b", 50), row("c", 50)])) == "new c1"
+}
+
+test "a saved marker that's incomplete or contradicts itself is refused" {
+  damaged = each(
+    "\{}",
+    saved.replace("seen", "other"),
+    saved.replace(`50.000Z"]`, `39.000Z"]`),
+    saved.replace(`50.000Z"}`, `39.000Z"}`),
+  )
+
+  expect json.decode<RowMarker>(damaged) fails json.Error { .. }
+}
+
+test "a marker reads back exactly, whatever its times" (from: Moment, fetch: Fetch<Moment>) {
+  empty = Marker<Int, Int>.new(from)
+  marker = (pick(fetch, empty, 1h, time => time.micros(), time => time, _ => 1).marker) catch _ {
+    empty
+  }
+
+  expect json.decode<Marker<Int, Int>>(json.encode(marker)) == marker
+}
