@@ -94,28 +94,34 @@ pub fn pick<Item: Copy + Owned, Id: Key + Copy + Owned, Version: Key + Copy + Ow
   timestamp: pure fn(Item) -> Moment,
   version: pure fn(Item) -> Version,
 ) -> Batch<Item, Id, Version> fails Stuck {
-  var seen = copy marker.seen
-  var known = Set.of(seen.map((key, _) => key.0))
-  var deliveries = List<Delivery<Item>>()
-  for item in fetch.items.sorted_by(timestamp) {
-    time = timestamp(item)
-    if time < marker.horizon { continue }
+  // Each unseen version is delivered once, and nothing else is.
+  claim if succeeds {
+    every key: (Id, Version) {
+      is_due = fetch.items.any(
+        item => (identity(item), version(item)) == key and marker.is_unseen(key, timestamp(item))
+      )
 
-    key = (identity(item), version(item))
-    if seen.get(key) is some(earlier) {
-      seen[key] = max(earlier, time)
-    } else {
-      kind: Kind = if known.add(key.0) { :new } else { :changed }
-      deliveries.push(Delivery { kind, item })
-      seen[key] = time
+      copies = result.deliveries.count(each => (identity(each.item), version(each.item)) == key)
+      copies == if is_due { 1 } else { 0 }
     }
   }
+
+  // What was fetched counts as seen from now on, and so does all that did before.
+  claim if succeeds {
+    every item in fetch.items {
+      result.marker.rules_out((identity(item), version(item)), timestamp(item))
+    }
+  }
+
+  claim if succeeds { result.marker.follows(marker) }
+
+  var next = copy marker
+  deliveries = next.deliver(fetch.items.sorted_by(timestamp), identity, timestamp, version)
 
   times = fetch.items.map(timestamp)
   covered = coverage(times, marker.fetch_from(), fetch.is_full, fetch.order)
   if covered is :nothing and deliveries.is_empty() { fail Stuck { at: marker.fetch_from() } }
 
-  var next = Marker { ..marker, seen }
   next.advance(covered, times.max(), fetch.started_at, lookback)
   Batch {
     deliveries,
@@ -123,6 +129,52 @@ pub fn pick<Item: Copy + Owned, Id: Key + Copy + Owned, Version: Key + Copy + Ow
     too_old: times.count(time => time < marker.horizon),
     has_more: covered is not :everything,
   }
+}
+
+// Remembers the items, and returns those whose version wasn't remembered already.
+fn Marker.deliver<Id: Key + Copy + Owned, Version: Key + Copy + Owned, Item: Copy + Owned>(
+  edit self,
+  items: [Item],
+  identity: pure fn(Item) -> Id,
+  timestamp: pure fn(Item) -> Moment,
+  version: pure fn(Item) -> Version,
+) -> List<Delivery<Item>> {
+  var known = Set.of(@seen.map((key, _) => key.0))
+  var deliveries = List<Delivery<Item>>()
+  for index, item in items {
+    invariant @horizon == old @horizon and @sweep == old @sweep and @follows(old self)
+    invariant every _, time in @seen { time >= @horizon }
+    invariant every done in items[..index] {
+      @rules_out((identity(done), version(done)), timestamp(done))
+    }
+
+    invariant every key: (Id, Version) {
+      @seen.has(key)
+        == ((old @seen).has(key)
+          or items[..index].any(
+            done => (identity(done), version(done)) == key and timestamp(done) >= @horizon
+          ))
+    }
+
+    invariant every key: (Id, Version) {
+      deliveries.count(each => (identity(each.item), version(each.item)) == key)
+        == if @seen.has(key) and not (old @seen).has(key) { 1 } else { 0 }
+    }
+
+    time = timestamp(item)
+    if time < @horizon { continue }
+
+    key = (identity(item), version(item))
+    if @seen.get(key) is some(earlier) {
+      @seen[key] = max(earlier, time)
+    } else {
+      kind: Kind = if known.add(key.0) { :new } else { :changed }
+      deliveries.push(Delivery { kind, item })
+      @seen[key] = time
+    }
+  }
+
+  deliveries
 }
 
 // A full fetch that isn't in the order it should be is sorted by something else, so anything may be
@@ -147,6 +199,8 @@ fn Marker.advance(
   fetch_started_at: Moment,
   lookback: Lookback,
 ) {
+  proved require if covered is :before(time) { time > @horizon and newest == time }
+
   // Late arrivals can land behind a sweep while it runs. Counting the lookback period from the
   // sweep's first fetch keeps them ahead of the horizon, where the next sweep finds them.
   started_at = min(fetch_started_at, @sweep?.started_at else fetch_started_at)
@@ -162,4 +216,22 @@ fn Marker.advance(
   horizon = max(@horizon, reached - lookback)
   @horizon = horizon
   @seen.retain((_, time) => time >= horizon)
+}
+
+// The claims above are written in terms of these definitions.
+
+// Whether a version would be delivered, if it were fetched with this timestamp.
+pub spec fn Marker.is_unseen(self, key: (Id, Version), time: Moment) -> Bool {
+  time >= @horizon and not @seen.has(key)
+}
+
+// Whether a version can never be delivered with this timestamp, because that's behind the horizon
+// or the version will be remembered until it is.
+pub spec fn Marker.rules_out(self, key: (Id, Version), time: Moment) -> Bool {
+  time < @horizon or (@seen.get(key) is some(latest) and time <= latest)
+}
+
+// Whether this rules out all that an earlier marker did.
+pub spec fn Marker.follows(self, earlier: Marker<Id, Version>) -> Bool {
+  @horizon >= earlier.horizon and every key, time in earlier.seen { @rules_out(key, time) }
 }
