@@ -115,6 +115,41 @@ pub fn pick<Item: Copy + Owned, Id: Key + Copy + Owned, Version: Key + Copy + Ow
 
   claim if succeeds { result.marker.follows(marker) }
 
+  // The marker never passes a timestamp whose items may have been cut off.
+  claim if succeeds {
+    every time: Moment {
+      if time >= marker.fetch_from() and fetch.may_lack(time, timestamp) {
+        result.has_more and result.marker.horizon <= result.marker.fetch_from() <= time
+      }
+    }
+  }
+
+  // It's stuck exactly when nothing is unseen, and even the first timestamp may have been cut off.
+  spec has_unseen =
+    fetch.items.any(item => marker.is_unseen((identity(item), version(item)), timestamp(item)))
+  claim fails == (not has_unseen and fetch.may_lack(marker.fetch_from(), timestamp))
+
+  // A caller that's told to fetch again has always made progress.
+  claim if succeeds and result.has_more {
+    result.deliveries.size > 0 or result.marker.fetch_from() > marker.fetch_from()
+  }
+
+  // No timestamp, however far in the future, pulls the horizon into the lookback period.
+  claim if succeeds {
+    result.marker.horizon <= max(marker.horizon, fetch.started_at - lookback)
+  }
+
+  // A fetch that isn't full brings the horizon up to date, and the next one looks back to it.
+  claim if not fetch.is_full {
+    succeeds
+      and not result.has_more
+      and result.marker.fetch_from() == result.marker.horizon
+      and every item in fetch.items {
+        result.marker.horizon
+          >= min(timestamp(item), marker.sweep_start(fetch.started_at)) - lookback
+      }
+  }
+
   var next = copy marker
   deliveries = next.deliver(fetch.items.sorted_by(timestamp), identity, timestamp, version)
 
@@ -139,6 +174,9 @@ fn Marker.deliver<Id: Key + Copy + Owned, Version: Key + Copy + Owned, Item: Cop
   timestamp: pure fn(Item) -> Moment,
   version: pure fn(Item) -> Version,
 ) -> List<Delivery<Item>> {
+  claim result.is_empty()
+    == not items.any(item => (old self).is_unseen((identity(item), version(item)), timestamp(item)))
+
   var known = Set.of(@seen.map((key, _) => key.0))
   var deliveries = List<Delivery<Item>>()
   for index, item in items {
@@ -160,6 +198,10 @@ fn Marker.deliver<Id: Key + Copy + Owned, Version: Key + Copy + Owned, Item: Cop
       deliveries.count(each => (identity(each.item), version(each.item)) == key)
         == if @seen.has(key) and not (old @seen).has(key) { 1 } else { 0 }
     }
+
+    invariant deliveries.is_empty() == not items[..index].any(
+      done => (old self).is_unseen((identity(done), version(done)), timestamp(done))
+    )
 
     time = timestamp(item)
     if time < @horizon { continue }
@@ -219,6 +261,26 @@ fn Marker.advance(
 }
 
 // The claims above are written in terms of these definitions.
+
+// Whether a size limit may have cut off an item with this timestamp. That's so if the item could
+// have come after all those that were fetched, or if they aren't in the order that was promised.
+pub spec fn Fetch.may_lack(self, time: Moment, timestamp: pure fn(Item) -> Moment) -> Bool {
+  times = @items.map(timestamp)
+  @is_full and match @order {
+    :oldest_first => times.all(fetched => fetched <= time) or not times.is_sorted()
+    :newest_first => times.all(fetched => fetched >= time) or not times.reversed().is_sorted()
+    :unordered => true
+  }
+}
+
+// When the run of full fetches began that a fetch continues, or else when the fetch itself did.
+pub spec fn Marker.sweep_start(self, fetch_started_at: Moment) -> Moment {
+  if @sweep is some(sweep) and sweep.started_at < fetch_started_at {
+    sweep.started_at
+  } else {
+    fetch_started_at
+  }
+}
 
 // Whether a version would be delivered, if it were fetched with this timestamp.
 pub spec fn Marker.is_unseen(self, key: (Id, Version), time: Moment) -> Bool {
