@@ -26,15 +26,83 @@ pub fn never_repeated(
 
   claim result <= 1
 
+  spec key = (row.id, row.version)
   var marker = copy start, times_delivered = 0
   for fetch in fetches {
-    invariant times_delivered == 0
-      or (times_delivered == 1 and marker.rules_out((row.id, row.version), row.time))
+    invariant times_delivered == 0 or (times_delivered == 1 and marker.rules_out(key, row.time))
 
     batch = poll(fetch, marker, lookback) catch _ { continue }
-    times_delivered += batch.deliveries.count(each => each.item.is_same_version(row))
+    copies = batch.deliveries.count(each => each.item.is_same_version(row))
+
+    // A version is delivered only if it wasn't ruled out, and from then on it is.
+    prove copies <= 1
+    prove if copies > 0 { not marker.rules_out(key, row.time) }
+    prove if copies > 0 { batch.marker.rules_out(key, row.time) }
+    times_delivered += copies
     marker = batch.marker
   }
 
   times_delivered
+}
+
+// A row that shows up within the lookback period is delivered. After any series of polls, it takes
+// at most two more that aren't full: one to end a run of full fetches, and one to look behind it.
+pub fn never_missed(
+  row: Row,
+  start: Moment,
+  fetches: [Fetch<Row>],
+  source: [Row],
+  now: Moment,
+  lookback: Lookback,
+) -> Bool fails Stuck {
+  proved require row.time >= start and source.has(row)
+
+  claim succeeds and result
+
+  var marker = Marker<Text, Int>.new(start)
+  for fetch in fetches {
+    invariant will_find(marker, row, lookback)
+
+    if not is_honest(fetch, marker.fetch_from(), row, lookback) { continue }
+    batch = poll(fetch, marker, lookback) catch _ { continue }
+    if batch.deliveries.any(each => each.item.is_same_version(row)) { return true }
+    marker = batch.marker
+  }
+
+  for round in 0..2 {
+    invariant will_find(marker, row, lookback)
+    invariant round == 0 or (round == 1 and marker.fetch_from() <= row.time)
+
+    items = source.filter(other => other.time >= marker.fetch_from())
+    prove if marker.fetch_from() <= row.time { items.has(row) }
+    fetch = Fetch { items, started_at: now, is_full: false, order: :unordered }
+    batch = poll(fetch, marker, lookback)
+    if batch.deliveries.any(each => each.item.is_same_version(row)) { return true }
+    marker = batch.marker
+  }
+
+  false
+}
+
+// All that's assumed of a source. It leaves a row out only if the row wasn't asked for, may not
+// have shown up yet, or would have come after the size limit.
+fn is_honest(fetch: Fetch<Row>, from: Moment, row: Row, lookback: Lookback) -> Bool {
+  may_come_last = match fetch.order {
+    :oldest_first => fetch.items.all(other => other.time <= row.time)
+    :newest_first => fetch.items.all(other => other.time >= row.time)
+    :unordered => true
+  }
+
+  fetch.items.has(row)
+    or row.time < from
+    or fetch.started_at - row.time <= lookback
+    or (fetch.is_full and may_come_last)
+}
+
+// The row is unseen, and either the next fetch asks for it, or it's behind a sweep that began too
+// early to bring the horizon past it.
+spec fn will_find(marker: Marker<Text, Int>, row: Row, lookback: Lookback) -> Bool {
+  marker.is_unseen((row.id, row.version), row.time)
+    and (marker.fetch_from() <= row.time
+      or every now: Moment { marker.sweep_start(now) - lookback <= row.time })
 }

@@ -106,6 +106,12 @@ pub fn pick<Item: Copy + Owned, Id: Key + Copy + Owned, Version: Key + Copy + Ow
     }
   }
 
+  claim if succeeds {
+    every each in result.deliveries {
+      any item in fetch.items { identical(each.item, item) }
+    }
+  }
+
   // What was fetched counts as seen from now on, and so does all that did before.
   claim if succeeds {
     every item in fetch.items {
@@ -114,6 +120,14 @@ pub fn pick<Item: Copy + Owned, Id: Key + Copy + Owned, Version: Key + Copy + Ow
   }
 
   claim if succeeds { result.marker.follows(marker) }
+
+  // Nothing is remembered without being delivered.
+  claim if succeeds {
+    every key, _ in result.marker.seen {
+      marker.seen.has(key)
+        or result.deliveries.any(each => (identity(each.item), version(each.item)) == key)
+    }
+  }
 
   // The marker never passes a timestamp whose items may have been cut off.
   claim if succeeds {
