@@ -7,12 +7,23 @@
   each fetch started, and the period is measured back from the earlier of the two.
 - **Which items does a size limit cut off?** That depends on the source's order, and a list of tied
   timestamps doesn't show it. So the caller states the order, and there's no default.
+- **Is a version still the same if it comes back with a new timestamp?** It is while the marker
+  remembers it. Once it's forgotten there's no telling, so it's delivered again.
 
 ## Rules that must always hold
 1. I never miss a version that shows up within the lookback period of its timestamp, as long as the
    source still has it when I ask.
-2. I never get the same version of an item twice.
+2. I never get the same version of an item twice, unless it's given a new timestamp after the marker
+   has forgotten it.
 3. The marker never passes a timestamp whose items may have been cut off.
 4. If a full fetch gets me nowhere, I'm told that I'm stuck, and I'm never told so otherwise.
 5. My marker stays small: it remembers nothing from before the lookback period.
 6. An item that's dated in the future can't make me miss others.
+
+## Other rules
+- Items that tie are delivered in the order that they were fetched.
+- Versions are only compared for equality. An older one that's first seen after a newer one is
+  delivered as a change, and a return to one that's still remembered isn't delivered.
+- An empty fetch doesn't move the horizon, and nothing moves it back. So a longer lookback takes
+  effect gradually.
+- A marker's JSON has to stay readable by later releases.
