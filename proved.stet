@@ -51,11 +51,13 @@ pub fn never_missed(
   row: Row,
   start: Moment,
   fetches: [Fetch<Row>],
-  source: [Row],
-  now: Moment,
+  last_two: [Fetch<Row>; 2],
   lookback: Lookback,
 ) -> Bool fails Stuck {
-  proved require row.time >= start and source.has(row)
+  proved require row.time >= start
+
+  // These hold all that the source has by then, and are cut down below to what's asked for.
+  proved require every fetch in last_two { not fetch.is_full and fetch.items.has(row) }
 
   claim succeeds and result
 
@@ -69,14 +71,13 @@ pub fn never_missed(
     marker = batch.marker
   }
 
-  for round in 0..2 {
+  for round, fetch in last_two {
     invariant will_find(marker, row, lookback)
     invariant round == 0 or (round == 1 and marker.fetch_from() <= row.time)
 
-    items = source.filter(other => other.time >= marker.fetch_from())
+    items = fetch.items.filter(other => other.time >= marker.fetch_from())
     prove if marker.fetch_from() <= row.time { items.has(row) }
-    fetch = Fetch { items, started_at: now, is_full: false, order: :unordered }
-    batch = poll(fetch, marker, lookback)
+    batch = poll(Fetch { ..fetch, items }, marker, lookback)
     if batch.deliveries.any(each => each.item.is_same_version(row)) { return true }
     marker = batch.marker
   }
