@@ -7,14 +7,16 @@
   each fetch started, and the period is measured back from the earlier of the two.
 - **Which items does a size limit cut off?** That depends on the source's order, and a list of tied
   timestamps doesn't show it. So the caller states the order, and there's no default.
-- **Is a version still the same if it comes back with a new timestamp?** It is while the marker
-  remembers it. Once it's forgotten there's no telling, so it's delivered again.
+- **Is a version still the same if it comes back with a new timestamp?** It is if the marker
+  still remembers it when that timestamp is fetched. Otherwise there's no telling, so it's delivered
+  again. That falls short of SPEC.md's "exactly once", which would take a marker that never forgets.
 
 ## Rules that must always hold
 1. I never miss a version that shows up within the lookback period of its timestamp, as long as the
    source still has it when I ask.
-2. I never get the same version of an item twice, unless it's given a new timestamp after the marker
-   has forgotten it.
+2. I never get the same version of an item twice, unless it's fetched with a later timestamp after
+   the horizon has passed every one that it was fetched with before. When the source re-dated it
+   makes no difference, and a fetch that's stuck doesn't count.
 3. The marker never passes a timestamp whose items may have been cut off.
 4. If a full fetch gets me nowhere, I'm told that I'm stuck, and I'm never told so otherwise.
 5. My marker stays small: it remembers nothing from before the lookback period.

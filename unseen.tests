@@ -86,6 +86,31 @@ test "a version is remembered by the latest timestamp that it was seen with" {
   expect shown(poll(marker, [row("a", 14), row("b", 20)])) == ""
 }
 
+test "a re-dated version is repeated if it's forgotten before its new timestamp is fetched" {
+  first = poll(start(), [row("a", 5)], now: 5)
+
+  // The source has re-dated a to 55 by now, but the size limit cuts it off.
+  second = poll(first.marker, [row("b", 20), row("c", 50)], now: 60, full: :oldest_first)
+  third = poll(second.marker, [row("c", 50), row("a", 55)], now: 60)
+  expect shown(third) == "new a1"
+  expect shown(poll(third.marker, [row("c", 50), row("a", 55)], now: 61)) == ""
+}
+
+test "a re-dated version isn't repeated if it's fetched before the horizon passes it" {
+  first = poll(start(), [row("a", 5)], now: 5)
+  items: List<Row> = [row("b", 20), row("c", 50), row("a", 55)]
+  second = poll(first.marker, items, now: 60)
+  expect shown(second) == "new b1, new c1"
+  expect shown(poll(second.marker, items, now: 61)) == ""
+}
+
+test "a new timestamp isn't remembered from a fetch that's stuck" {
+  first = poll(start(), [row("a", 5)], now: 5)
+  expect poll(first.marker, [row("a", 55)], now: 60, full: :unordered) fails Stuck { at: at(0) }
+  second = poll(first.marker, [row("c", 50)], now: 60)
+  expect shown(poll(second.marker, [row("a", 55)], now: 61)) == "new a1"
+}
+
 test "an item that's dated in the future is delivered once, and hides no others" {
   future = row("z", 4_000_000_000)
   first = poll(start(), [future], now: 100)

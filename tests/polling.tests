@@ -17,8 +17,11 @@ type World {
   now: Moment = Moment.from_seconds(100),
   rows: List<Row> = [],
   marker: Marker<Int, Int> = Marker.new(Moment.epoch()),
-  fetched: Set<(Int, Int)> = Set(),
+  // Every version that `pick` has accepted, with the latest timestamp that it had then.
+  fetched: Map<(Int, Int), Moment> = Map(),
 }
+
+fn Row.key(self) -> (Int, Int) { (@id, @version) }
 
 fn World.lookback(self) -> Duration { @setup.lookback_seconds * 1s }
 
@@ -41,6 +44,20 @@ fn World.edit_row(edit self) {
   if @rows[id].time < @now - @lookback() or @rng.below(2) == 0 { @rows[id].time = @stamp() }
 }
 
+// A row's timestamp may move either way with no new version.
+fn World.redate_row(edit self) {
+  if @rows.is_empty() { return }
+  id = @rng.below(@rows.size)
+  @rows[id].time = @stamp()
+}
+
+// A version is due when it's first fetched, wherever the horizon is. It's due again only if it was
+// re-dated from behind the horizon.
+fn World.is_due(self, row: Row) -> Bool {
+  latest = @fetched.get(row.key()) else return true
+  latest < @marker.horizon <= row.time
+}
+
 // The source's answer before its size limit is applied. Ties come in a different order each time.
 fn World.query(edit self) -> List<Row> {
   var rows = @rows.filter(row => @setup.ignores_from or row.time >= @marker.fetch_from())
@@ -58,7 +75,7 @@ fn World.poll(edit self, limit: Int) {
   var items = @query()
   cut_off = items.split_off(min(limit, items.size))
   is_full = items.size == limit
-  expected = Set.of(items.map(row => (row.id, row.version))).difference(@fetched)
+  expected = items.filter(row => @is_due(row)).map(row => row.key())
   from = @marker.fetch_from()
   can_move = match @setup.order {
     :oldest_first => items.any(row => row.time > from)
@@ -73,14 +90,17 @@ fn World.poll(edit self, limit: Int) {
   }
 
   batch = @pick(fetch)
-  delivered = batch.deliveries.map(each => (each.item.id, each.item.version))
-  expect delivered.sorted() == expected.keys().sorted()
+  delivered = batch.deliveries.map(each => each.item.key())
+  expect delivered.sorted() == expected.sorted()
   expect batch.deliveries.map(each => each.item.time).is_sorted()
   for row in cut_off.filter(row => row.time >= from) {
     expect batch.has_more and batch.marker.fetch_from() <= row.time
   }
 
-  @fetched.add_all(expected)
+  for row in items {
+    @fetched[row.key()] = max(row.time, @fetched.get(row.key()) else row.time)
+  }
+
   @marker = json.decode<Marker<Int, Int>>(json.encode(batch.marker))
 }
 
@@ -92,17 +112,18 @@ test "nothing is missed or repeated, however polls and writes mix" (setup: Setup
   for run in 0..10 {
     var world = World { setup, rng: random.new(Int(seed) * 10 + run) }
     for _ in 0..100 {
-      match world.rng.below(12) {
+      match world.rng.below(13) {
         0..=2 => world.add_row()
         3 => world.edit_row()
         4..=5 => world.now += world.rng.below(8) * 1s
         6 => world.poll(setup.limit * 3)
+        7 => world.redate_row()
         else => world.poll(setup.limit)
       }
     }
 
     // One fetch with room to spare ends a run of full ones, and another looks back behind it.
     for _ in 0..2 { world.poll(world.rows.size + 1) }
-    expect world.rows.all(row => world.fetched.has((row.id, row.version)))
+    expect world.rows.all(row => world.fetched.has(row.key()))
   }
 }
