@@ -4,6 +4,9 @@ import ./unseen { Batch, Fetch, Lookback, Marker, Stuck }
 
 pub data Row { id: Text, version: Int, time: Moment, body: Text }
 
+// The lookback may be different each time.
+pub data Round { fetch: Fetch<Row>, lookback: Lookback }
+
 fn poll(fetch: Fetch<Row>, marker: Marker<Text, Int>, lookback: Lookback) -> Batch<Row, Text, Int>
     fails Stuck {
   unseen.pick(fetch, marker, lookback, row => row.id, row => row.time, row => row.version)
@@ -12,14 +15,9 @@ fn poll(fetch: Fetch<Row>, marker: Marker<Text, Int>, lookback: Lookback) -> Bat
 fn Row.is_same_version(self, other: Row) -> Bool { (@id, @version) == (other.id, other.version) }
 
 // Whatever the source returns, a version is delivered at most once, unless its timestamp moves.
-pub fn never_repeated(
-  row: Row,
-  start: Marker<Text, Int>,
-  fetches: [Fetch<Row>],
-  lookback: Lookback,
-) -> Int {
-  proved require every fetch in fetches {
-    every other in fetch.items {
+pub fn never_repeated(row: Row, start: Marker<Text, Int>, rounds: [Round]) -> Int {
+  proved require every round in rounds {
+    every other in round.fetch.items {
       if other.is_same_version(row) { other.time == row.time }
     }
   }
@@ -28,10 +26,10 @@ pub fn never_repeated(
 
   spec key = (row.id, row.version)
   var marker = copy start, times_delivered = 0
-  for fetch in fetches {
+  for round in rounds {
     invariant times_delivered == 0 or (times_delivered == 1 and marker.rules_out(key, row.time))
 
-    batch = poll(fetch, marker, lookback) catch _ { continue }
+    batch = poll(round.fetch, marker, round.lookback) catch _ { continue }
     copies = batch.deliveries.count(each => each.item.is_same_version(row))
 
     // A version is delivered only if it wasn't ruled out, and from then on it is.
@@ -43,6 +41,37 @@ pub fn never_repeated(
   }
 
   times_delivered
+}
+
+// However a version is re-dated, a poll delivers it exactly when it's fetched with a timestamp at
+// or after the horizon, and no earlier fetch had it with such a timestamp.
+pub fn repeated_only_once_forgotten(row: Row, start: Moment, rounds: [Round]) -> Bool {
+  claim result
+
+  spec key = (row.id, row.version)
+  var marker = Marker<Text, Int>.new(start), fetched = List<Row>()
+  for round in rounds {
+    invariant every time: Moment {
+      if time >= marker.horizon {
+        marker.rules_out(key, time) == row.is_among(fetched, since: time)
+      }
+    }
+
+    batch = poll(round.fetch, marker, round.lookback) catch _ { continue }
+    is_due = row.is_among(round.fetch.items, since: marker.horizon)
+      and not row.is_among(fetched, since: marker.horizon)
+    copies = batch.deliveries.count(each => each.item.is_same_version(row))
+    prove marker.rules_out(key, marker.horizon) == row.is_among(fetched, marker.horizon)
+    if copies != if is_due { 1 } else { 0 } { return false }
+    fetched.extend(round.fetch.items)
+    marker = batch.marker
+  }
+
+  true
+}
+
+fn Row.is_among(self, rows: [Row], since: Moment) -> Bool {
+  rows.any(other => other.is_same_version(self) and other.time >= since)
 }
 
 // A row that shows up within the lookback period is delivered. After any series of polls, it takes

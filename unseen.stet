@@ -129,6 +129,16 @@ pub fn pick<Item: Copy + Owned, Id: Key + Copy + Owned, Version: Key + Copy + Ow
     }
   }
 
+  // A version is only remembered by a timestamp that it was fetched with.
+  claim if succeeds {
+    every key, time in result.marker.seen {
+      marker.seen.get(key) == time
+        or fetch.items.any(
+          item => (identity(item), version(item)) == key and timestamp(item) == time
+        )
+    }
+  }
+
   // The marker never passes a timestamp whose items may have been cut off.
   claim if succeeds {
     every time: Moment {
@@ -206,6 +216,13 @@ fn Marker.deliver<Id: Key + Copy + Owned, Version: Key + Copy + Owned, Item: Cop
           or items[..index].any(
             done => (identity(done), version(done)) == key and timestamp(done) >= @horizon
           ))
+    }
+
+    invariant every key, time in @seen {
+      (old @seen).get(key) == time
+        or items[..index].any(
+          done => (identity(done), version(done)) == key and timestamp(done) == time
+        )
     }
 
     invariant every key: (Id, Version) {
