@@ -19,7 +19,8 @@
    makes no difference, and a fetch that's stuck doesn't count.
 3. The marker never passes a timestamp whose items may have been cut off.
 4. If a full fetch gets me nowhere, I'm told that I'm stuck, and I'm never told so otherwise.
-5. My marker stays small: it remembers nothing from before the lookback period.
+5. My marker stays small: it remembers nothing from before the lookback period. That period moves on
+   with each fetch, even a full one, unless the fetch is empty or may lack its very first timestamp.
 6. An item that's dated in the future can't make me miss others.
 
 ## Other rules

@@ -74,6 +74,40 @@ fn Row.is_among(self, rows: [Row], since: Moment) -> Bool {
   rows.any(other => other.is_same_version(self) and other.time >= since)
 }
 
+// The marker stays small, even in a backlog. Unless a fetch may lack its very first timestamp, the
+// marker then remembers nothing from more than one lookback before that fetch's newest item, or
+// before the run of full fetches began, if that's earlier.
+pub fn stays_small(row: Row, start: Moment, rounds: [Round]) -> ProofOnly<Bool> {
+  claim result
+
+  spec key = (row.id, row.version)
+  spec var has_stayed_small = true
+  var marker = Marker<Text, Int>.new(start), fetched = List<Row>()
+  var run_started_at: Moment? = none
+  for round in rounds {
+    invariant has_stayed_small
+    invariant if marker.remembered(key) is some(time) { row.is_among(fetched, since: time) }
+    invariant every now: Moment { marker.sweep_start(now) >= min(now, run_started_at else now) }
+
+    fetch = round.fetch
+    batch = poll(fetch, marker, round.lookback) catch _ { continue }
+    fetched.extend(fetch.items)
+    started_at = min(fetch.started_at, run_started_at else fetch.started_at)
+
+    spec may_lack_first = fetch.may_lack(marker.fetch_from(), other => other.time)
+    spec is_forgotten = batch.marker.remembered(key) is none
+    spec is_recent = every other in fetch.items {
+      row.is_among(fetched, since: min(other.time, started_at) - round.lookback)
+    }
+
+    spec has_stayed_small = has_stayed_small and (may_lack_first or is_forgotten or is_recent)
+    run_started_at = if batch.has_more { started_at } else { none }
+    marker = batch.marker
+  }
+
+  proof_only(has_stayed_small)
+}
+
 // A row that shows up within the lookback period is delivered. After any series of polls, it takes
 // at most two more that aren't full: one to end a run of full fetches, and one to look behind it.
 pub fn never_missed(

@@ -174,6 +174,37 @@ pub fn pick<Item: Copy + Owned, Id: Key + Copy + Owned, Version: Key + Copy + Ow
       }
   }
 
+  // So does a full one, unless it may lack its very first timestamp, and then the marker stays.
+  claim if succeeds {
+    if fetch.may_lack(marker.fetch_from(), timestamp) {
+      result.marker.horizon == marker.horizon and result.marker.sweep == marker.sweep
+    } else {
+      every item in fetch.items {
+        result.marker.horizon
+          >= min(timestamp(item), marker.sweep_start(fetch.started_at)) - lookback
+      }
+    }
+  }
+
+  // The horizon goes no further than that, so it waits for a source that has stalled.
+  claim if succeeds {
+    result.marker.horizon == marker.horizon
+      or fetch.items.any(
+        item => result.marker.horizon
+          == min(timestamp(item), marker.sweep_start(fetch.started_at)) - lookback
+      )
+  }
+
+  // The next fetch resumes at the first timestamp that may be incomplete, or else looks back.
+  claim if succeeds {
+    if result.has_more {
+      result.marker.fetch_from() >= marker.fetch_from()
+        and fetch.may_lack(result.marker.fetch_from(), timestamp)
+    } else {
+      result.marker.sweep is none and result.marker.fetch_from() == result.marker.horizon
+    }
+  }
+
   var next = copy marker
   deliveries = next.deliver(fetch.items.sorted_by(timestamp), identity, timestamp, version)
 
@@ -312,6 +343,9 @@ pub spec fn Marker.sweep_start(self, fetch_started_at: Moment) -> Moment {
     fetch_started_at
   }
 }
+
+// The timestamp by which a version is remembered, if it is.
+pub spec fn Marker.remembered(self, key: (Id, Version)) -> Moment? { @seen.get(key) }
 
 // Whether a version would be delivered, if it were fetched with this timestamp.
 pub spec fn Marker.is_unseen(self, key: (Id, Version), time: Moment) -> Bool {

@@ -1,6 +1,6 @@
 // Polls a simulated source through the public interface, and compares what's delivered with a plain
 // record of every version that was ever fetched.
-import json
+import json { Json }
 import random
 import unseen { Fetch, Marker, Order, Stuck }
 
@@ -11,6 +11,11 @@ type Few = Int where 0 <= it <= 6
 
 data Setup { order: Order, limit: Few, lookback_seconds: Few, ignores_from: Bool }
 
+// The part of a saved marker that can grow.
+data Saved { seen: List<((Int, Int), Moment)> }
+
+Saved is Json
+
 type World {
   setup: Setup,
   rng: random.Rng,
@@ -19,6 +24,9 @@ type World {
   marker: Marker<Int, Int> = Marker.new(Moment.epoch()),
   // Every version that `pick` has accepted, with the latest timestamp that it had then.
   fetched: Map<(Int, Int), Moment> = Map(),
+  // Where README.md says that the horizon is, and when the current run of full fetches began.
+  horizon: Moment = Moment.epoch(),
+  run_started_at: Moment? = none,
 }
 
 fn Row.key(self) -> (Int, Int) { (@id, @version) }
@@ -55,7 +63,7 @@ fn World.redate_row(edit self) {
 // re-dated from behind the horizon.
 fn World.is_due(self, row: Row) -> Bool {
   latest = @fetched.get(row.key()) else return true
-  latest < @marker.horizon <= row.time
+  latest < @horizon <= row.time
 }
 
 // The source's answer before its size limit is applied. Ties come in a different order each time.
@@ -101,7 +109,27 @@ fn World.poll(edit self, limit: Int) {
     @fetched[row.key()] = max(row.time, @fetched.get(row.key()) else row.time)
   }
 
-  @marker = json.decode<Marker<Int, Int>>(json.encode(batch.marker))
+  resume_at = if not is_full or can_move { @move_on(fetch) } else { from }
+  expect batch.marker.horizon == @horizon
+  expect batch.has_more == (resume_at is not none)
+  expect batch.marker.fetch_from() == (resume_at else @horizon)
+
+  // The marker holds the versions that were fetched within the lookback period, and no others.
+  saved = json.encode(batch.marker)
+  recent = @fetched.filter_map((key, time) => if time >= @horizon { (key, time) } else { none })
+  expect json.decode<Saved>(saved).seen.sorted() == recent.sorted()
+  @marker = json.decode<Marker<Int, Int>>(saved)
+}
+
+// Moves the horizon after a fetch that's complete up to some timestamp, and returns that timestamp
+// if the fetch was cut off there.
+fn World.move_on(edit self, fetch: Fetch<Row>) -> Moment? {
+  started_at = @run_started_at else @now
+  is_cut_off = fetch.is_full and fetch.order is :oldest_first
+  @run_started_at = if is_cut_off { started_at } else { none }
+  newest = try fetch.items.map(row => row.time).max()
+  @horizon = max(@horizon, min(newest, started_at) - @lookback())
+  if is_cut_off { newest } else { none }
 }
 
 fn World.pick(self, fetch: Fetch<Row>) -> unseen.Batch<Row, Int, Int> {
@@ -126,4 +154,18 @@ test "nothing is missed or repeated, however polls and writes mix" (setup: Setup
     for _ in 0..2 { world.poll(world.rows.size + 1) }
     expect world.rows.all(row => world.fetched.has(row.key()))
   }
+}
+
+test "a backlog is delivered with a marker that holds one lookback of it" (seed: u32) {
+  setup = Setup { order: :oldest_first, limit: 6, lookback_seconds: 4, ignores_from: false }
+  var world = World { setup, rng: random.new(Int(seed)) }
+
+  // Three rows a second, for all of the 100 seconds before the job starts.
+  world.rows = List.filled_by(300, id => Row { id, version: 1, time: Moment.from_seconds(id / 3) })
+  for _ in 0..100 {
+    world.poll(setup.limit)
+    expect json.decode<Saved>(json.encode(world.marker)).seen.size <= 15
+  }
+
+  expect world.fetched.size == 300
 }
