@@ -13,7 +13,8 @@
 
 ## Rules that must always hold
 1. I never miss a version that shows up within the lookback period of its timestamp, as long as the
-   source still has it when I ask.
+   source still has it when I ask. If I change the lookback, that's the shortest one from the
+   version's timestamp until it's delivered.
 2. I never get the same version of an item twice, unless it's fetched with a later timestamp after
    the horizon has passed every one that it was fetched with before. When the source re-dated it
    makes no difference, and a fetch that's stuck doesn't count.
@@ -28,5 +29,6 @@
 - Versions are only compared for equality. An older one that's first seen after a newer one is
   delivered as a change, and a return to one that's still remembered isn't delivered.
 - An empty fetch doesn't move the horizon, and nothing moves it back. So a longer lookback takes
-  effect gradually.
+  effect gradually. A shorter one applies at once, even to what arrived behind a run of full
+  fetches.
 - A marker's JSON has to stay readable by later releases.

@@ -108,39 +108,42 @@ pub fn stays_small(row: Row, start: Moment, rounds: [Round]) -> ProofOnly<Bool> 
   proof_only(has_stayed_small)
 }
 
-// A row that shows up within the lookback period is delivered. After any series of polls, it takes
-// at most two more that aren't full: one to end a run of full fetches, and one to look behind it.
+// A row that shows up within the lookback period, and stays, is delivered. After any series of
+// polls, it takes at most two more that aren't full: one to end a run of full fetches, and one to
+// look behind it. Each fetch that starts after `shown_at` can see the row.
 pub fn never_missed(
   row: Row,
+  shown_at: Moment,
   start: Moment,
-  fetches: [Fetch<Row>],
-  last_two: [Fetch<Row>; 2],
-  lookback: Lookback,
+  rounds: [Round],
+  last_two: [Round; 2],
 ) -> Bool fails Stuck {
   proved require row.time >= start
+  proved require every round in rounds { round.allows_for(row, shown_at) }
+  proved require last_two[0].allows_for(row, shown_at)
 
   // These hold all that the source has by then, and are cut down below to what's asked for.
-  proved require every fetch in last_two { not fetch.is_full and fetch.items.has(row) }
+  proved require every round in last_two { not round.fetch.is_full and round.fetch.items.has(row) }
 
   claim succeeds and result
 
   var marker = Marker<Text, Int>.new(start)
-  for fetch in fetches {
-    invariant will_find(marker, row, lookback)
+  for round in rounds {
+    invariant will_find(marker, row, shown_at)
 
-    if not is_honest(fetch, marker.fetch_from(), row, lookback) { continue }
-    batch = poll(fetch, marker, lookback) catch _ { continue }
+    if not is_honest(round.fetch, marker.fetch_from(), row, shown_at) { continue }
+    batch = poll(round.fetch, marker, round.lookback) catch _ { continue }
     if batch.deliveries.any(each => each.item.is_same_version(row)) { return true }
     marker = batch.marker
   }
 
-  for round, fetch in last_two {
-    invariant will_find(marker, row, lookback)
-    invariant round == 0 or (round == 1 and marker.fetch_from() <= row.time)
+  for index, round in last_two {
+    invariant will_find(marker, row, shown_at)
+    invariant index == 0 or (index == 1 and marker.fetch_from() <= row.time)
 
-    items = fetch.items.filter(other => other.time >= marker.fetch_from())
+    items = round.fetch.items.filter(other => other.time >= marker.fetch_from())
     prove if marker.fetch_from() <= row.time { items.has(row) }
-    batch = poll(Fetch { ..fetch, items }, marker, lookback)
+    batch = poll(Fetch { ..round.fetch, items }, marker, round.lookback)
     if batch.deliveries.any(each => each.item.is_same_version(row)) { return true }
     marker = batch.marker
   }
@@ -148,9 +151,57 @@ pub fn never_missed(
   false
 }
 
-// All that's assumed of a source. It leaves a row out only if the row wasn't asked for, may not
-// have shown up yet, or would have come after the size limit.
-fn is_honest(fetch: Fetch<Row>, from: Moment, row: Row, lookback: Lookback) -> Bool {
+// A row needn't stay. Until the source replaces or deletes it, the first fetch that holds it
+// delivers it, and the job can't catch up twice without it, even if every fetch is full.
+pub fn never_missed_while_there(
+  row: Row,
+  shown_at: Moment,
+  start: Moment,
+  rounds: [Round],
+) -> Bool {
+  proved require row.time >= start
+
+  claim result
+
+  var marker = Marker<Text, Int>.new(start), has_caught_up = false
+  for round in rounds {
+    invariant will_find(marker, row, shown_at)
+    invariant if has_caught_up { marker.fetch_from() <= row.time }
+
+    // The row has left the source, so nothing more is promised.
+    fetch = round.fetch
+    if not is_honest(fetch, marker.fetch_from(), row, shown_at) { return true }
+
+    batch = poll(fetch, marker, round.lookback) catch _ {
+      if fetch.items.has(row) { return false }
+      continue
+    }
+
+    if batch.deliveries.any(each => each.item.is_same_version(row)) { return true }
+    if fetch.items.has(row) { return false }
+
+    // Only the fetches since the row showed up count.
+    has_shown_up = fetch.started_at > shown_at
+    if has_shown_up and has_caught_up and not batch.has_more { return false }
+    has_caught_up = has_shown_up and (has_caught_up or not batch.has_more)
+
+    // A lookback that's too short for the row ends the promise too.
+    if not round.allows_for(row, shown_at) { return true }
+    marker = batch.marker
+  }
+
+  true
+}
+
+// Whether the lookback is long enough for how late the row is, or has been so far. So a poll from
+// before the row's timestamp may have any lookback.
+fn Round.allows_for(self, row: Row, shown_at: Moment) -> Bool {
+  min(@fetch.started_at, shown_at) - row.time <= @lookback
+}
+
+// All that's assumed of a source that has a row. It leaves the row out only if it wasn't asked for,
+// may not have shown up yet, or would have come after the size limit.
+fn is_honest(fetch: Fetch<Row>, from: Moment, row: Row, shown_at: Moment) -> Bool {
   may_come_last = match fetch.order {
     :oldest_first => fetch.items.all(other => other.time <= row.time)
     :newest_first => fetch.items.all(other => other.time >= row.time)
@@ -159,14 +210,14 @@ fn is_honest(fetch: Fetch<Row>, from: Moment, row: Row, lookback: Lookback) -> B
 
   fetch.items.has(row)
     or row.time < from
-    or fetch.started_at - row.time <= lookback
+    or fetch.started_at <= shown_at
     or (fetch.is_full and may_come_last)
 }
 
-// The row is unseen, and either the next fetch asks for it, or it's behind a sweep that began too
-// early to bring the horizon past it.
-spec fn will_find(marker: Marker<Text, Int>, row: Row, lookback: Lookback) -> Bool {
+// The row is unseen, and either the next fetch asks for it, or it's behind a sweep that began
+// before it showed up, which is too early to bring the horizon past it.
+spec fn will_find(marker: Marker<Text, Int>, row: Row, shown_at: Moment) -> Bool {
   marker.is_unseen((row.id, row.version), row.time)
     and (marker.fetch_from() <= row.time
-      or every now: Moment { marker.sweep_start(now) - lookback <= row.time })
+      or every now: Moment { marker.sweep_start(now) <= shown_at })
 }

@@ -162,6 +162,21 @@ test "an item that arrives behind a slow run of full fetches is found afterward"
   expect shown(fourth) == "new late1" and fourth.marker.fetch_from() == at(140)
 }
 
+test "a shorter lookback applies at once, even to what arrived behind a run of full fetches" {
+  first = poll(start(), [row("a", 95), row("b", 99)], now: 100, full: :oldest_first)
+  second = poll(first.marker, [row("b", 99)], now: 101, lookback: 5s)
+  expect first.marker.horizon == at(89) and second.marker.horizon == at(94)
+
+  third = poll(second.marker, [row("c", 93), row("d", 94)], now: 102, lookback: 5s)
+  expect shown(third) == "new d1" and third.too_old == 1
+}
+
+test "a longer lookback covers the items that are dated from then on" {
+  first = poll(start(), [row("a", 50)], now: 50)
+  second = poll(first.marker, [row("a", 50), row("c", 100)], now: 100, lookback: 1m)
+  expect shown(poll(second.marker, [row("b", 51)], now: 111, lookback: 1m)) == "new b1"
+}
+
 test "the marker stays small through a long backlog" {
   var marker = start()
   for second in 0..200 {

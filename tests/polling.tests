@@ -9,7 +9,14 @@ data Row { id: Int, version: Int, time: Moment }
 // Small numbers make ties, full fetches and the edge of the lookback period common.
 type Few = Int where 0 <= it <= 6
 
-data Setup { order: Order, limit: Few, lookback_seconds: Few, ignores_from: Bool }
+data Setup {
+  order: Order,
+  limit: Few,
+  lookback_seconds: Few,
+  // How much longer than that the job may make its lookback, from time to time.
+  most_extra_seconds: Few = 0,
+  ignores_from: Bool,
+}
 
 // The part of a saved marker that can grow.
 data Saved { seen: List<((Int, Int), Moment)> }
@@ -20,7 +27,9 @@ type World {
   setup: Setup,
   rng: random.Rng,
   now: Moment = Moment.from_seconds(100),
+  extra_lookback: Duration = 0s,
   rows: List<Row> = [],
+  deleted: Set<Int> = Set(),
   marker: Marker<Int, Int> = Marker.new(Moment.epoch()),
   // Every version that `pick` has accepted, with the latest timestamp that it had then.
   fetched: Map<(Int, Int), Moment> = Map(),
@@ -31,9 +40,10 @@ type World {
 
 fn Row.key(self) -> (Int, Int) { (@id, @version) }
 
-fn World.lookback(self) -> Duration { @setup.lookback_seconds * 1s }
+fn World.shortest_lookback(self) -> Duration { @setup.lookback_seconds * 1s }
+fn World.lookback(self) -> Duration { @shortest_lookback() + @extra_lookback }
 
-// A timestamp for something that shows up now, which may be as late as the lookback period allows.
+// A timestamp for something that shows up now, which may be as late as every lookback allows.
 fn World.stamp(edit self) -> Moment {
   if @rng.below(20) == 0 { return @now + 1000h }
   @now - @rng.below(@setup.lookback_seconds + 1) * 1s
@@ -49,7 +59,9 @@ fn World.edit_row(edit self) {
   if @rows.is_empty() { return }
   id = @rng.below(@rows.size)
   @rows[id].version += 1
-  if @rows[id].time < @now - @lookback() or @rng.below(2) == 0 { @rows[id].time = @stamp() }
+  if @rows[id].time < @now - @shortest_lookback() or @rng.below(2) == 0 {
+    @rows[id].time = @stamp()
+  }
 }
 
 // A row's timestamp may move either way with no new version.
@@ -58,6 +70,12 @@ fn World.redate_row(edit self) {
   id = @rng.below(@rows.size)
   @rows[id].time = @stamp()
 }
+
+fn World.delete_row(edit self) {
+  if not @rows.is_empty() { @deleted.add(@rng.below(@rows.size)) }
+}
+
+fn World.live_rows(self) -> List<Row> { @rows.filter(row => not @deleted.has(row.id)) }
 
 // A version is due when it's first fetched, wherever the horizon is. It's due again only if it was
 // re-dated from behind the horizon.
@@ -68,7 +86,7 @@ fn World.is_due(self, row: Row) -> Bool {
 
 // The source's answer before its size limit is applied. Ties come in a different order each time.
 fn World.query(edit self) -> List<Row> {
-  var rows = @rows.filter(row => @setup.ignores_from or row.time >= @marker.fetch_from())
+  var rows = @live_rows().filter(row => @setup.ignores_from or row.time >= @marker.fetch_from())
   @rng.shuffle(edit rows)
   match @setup.order {
     :oldest_first => rows.sort_by(row => row.time.micros())
@@ -139,20 +157,22 @@ fn World.pick(self, fetch: Fetch<Row>) -> unseen.Batch<Row, Int, Int> {
 test "nothing is missed or repeated, however polls and writes mix" (setup: Setup, seed: u32) {
   for run in 0..10 {
     var world = World { setup, rng: random.new(Int(seed) * 10 + run) }
-    for _ in 0..100 {
-      match world.rng.below(13) {
+    for _ in 0..125 {
+      match world.rng.below(15) {
         0..=2 => world.add_row()
         3 => world.edit_row()
         4..=5 => world.now += world.rng.below(8) * 1s
         6 => world.poll(setup.limit * 3)
         7 => world.redate_row()
+        8 => world.delete_row()
+        9 => world.extra_lookback = world.rng.below(setup.most_extra_seconds + 1) * 1s
         else => world.poll(setup.limit)
       }
     }
 
     // One fetch with room to spare ends a run of full ones, and another looks back behind it.
     for _ in 0..2 { world.poll(world.rows.size + 1) }
-    expect world.rows.all(row => world.fetched.has(row.key()))
+    expect world.live_rows().all(row => world.fetched.has(row.key()))
   }
 }
 
