@@ -112,6 +112,27 @@ pub fn pick<Item: Copy + Owned, Id: Key + Copy + Owned, Version: Key + Copy + Ow
     }
   }
 
+  // They come oldest first.
+  claim if succeeds {
+    result.deliveries.map(each => timestamp(each.item)).is_sorted()
+  }
+
+  // One is a change exactly when its item was remembered, or has just been delivered.
+  claim if succeeds {
+    every index, each in result.deliveries {
+      (each.kind is :changed)
+        == (marker.knows(identity(each.item))
+          or result.deliveries[..index].any(
+            earlier => identity(earlier.item) == identity(each.item)
+          ))
+    }
+  }
+
+  // What's left out for its age is counted.
+  claim if succeeds {
+    result.too_old == fetch.items.count(item => timestamp(item) < marker.horizon)
+  }
+
   // What was fetched counts as seen from now on, and so does all that did before.
   claim if succeeds {
     every item in fetch.items {
@@ -152,6 +173,7 @@ pub fn pick<Item: Copy + Owned, Id: Key + Copy + Owned, Version: Key + Copy + Ow
   spec has_unseen =
     fetch.items.any(item => marker.is_unseen((identity(item), version(item)), timestamp(item)))
   claim fails == (not has_unseen and fetch.may_lack(marker.fetch_from(), timestamp))
+  claim if fails Stuck { at } { at == marker.fetch_from() }
 
   // A caller that's told to fetch again has always made progress.
   claim if succeeds and result.has_more {
@@ -229,6 +251,8 @@ fn Marker.deliver<Id: Key + Copy + Owned, Version: Key + Copy + Owned, Item: Cop
   timestamp: pure fn(Item) -> Moment,
   version: pure fn(Item) -> Version,
 ) -> List<Delivery<Item>> {
+  proved require items.map(timestamp).is_sorted()
+
   claim result.is_empty()
     == not items.any(item => (old self).is_unseen((identity(item), version(item)), timestamp(item)))
 
@@ -264,6 +288,22 @@ fn Marker.deliver<Id: Key + Copy + Owned, Version: Key + Copy + Owned, Item: Cop
     invariant deliveries.is_empty() == not items[..index].any(
       done => (old self).is_unseen((identity(done), version(done)), timestamp(done))
     )
+
+    invariant every id: Id {
+      known.has(id) == ((old self).knows(id) or deliveries.any(each => identity(each.item) == id))
+    }
+
+    invariant every at, each in deliveries {
+      (each.kind is :changed)
+        == ((old self).knows(identity(each.item))
+          or deliveries[..at].any(earlier => identity(earlier.item) == identity(each.item)))
+    }
+
+    invariant every each in deliveries {
+      every later in items[index..] { timestamp(each.item) <= timestamp(later) }
+    }
+
+    invariant deliveries.map(each => timestamp(each.item)).is_sorted()
 
     time = timestamp(item)
     if time < @horizon { continue }
@@ -346,6 +386,11 @@ pub spec fn Marker.sweep_start(self, fetch_started_at: Moment) -> Moment {
 
 // The timestamp by which a version is remembered, if it is.
 pub spec fn Marker.remembered(self, key: (Id, Version)) -> Moment? { @seen.get(key) }
+
+// Whether any version of an item is remembered.
+pub spec fn Marker.knows(self, id: Id) -> Bool {
+  any key, _ in @seen { key.0 == id }
+}
 
 // Whether a version would be delivered, if it were fetched with this timestamp.
 pub spec fn Marker.is_unseen(self, key: (Id, Version), time: Moment) -> Bool {
