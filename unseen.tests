@@ -1,4 +1,6 @@
 import json
+import sim
+import tasks
 
 data Row { id: Text, second: Int, version: Int }
 
@@ -135,6 +137,18 @@ test "ties are told apart even with no lookback" {
   first = poll(start(), [row("a", 4), row("b", 5)], lookback: 0s)
   expect first.marker.fetch_from() == at(5)
   expect shown(poll(first.marker, [row("b", 5), row("c", 5)], lookback: 0s)) == "new c1"
+}
+
+test "a negative lookback is refused" {
+  sim.allow_panics(1)
+  lookback: Duration = each(-1us, -10s)
+  expect Lookback.of(lookback) is none
+
+  // This doesn't go through `poll`, whose own parameter would refuse it first.
+  fetch = Fetch { items: [row("a", 5)], started_at: at(5), is_full: false, order: :unordered }
+  expect tasks.isolated(
+    () => pick(fetch, start(), lookback, r => r.id, r => at(r.second), r => r.version).too_old
+  ) fails tasks.StopReport { reason: :panic, .. }
 }
 
 test "a full fetch resumes at its last timestamp, where ties may have been cut off" {

@@ -2,7 +2,7 @@
 // record of every version that was ever fetched.
 import json { Json }
 import random
-import unseen { Fetch, Marker, Order, Stuck }
+import unseen { Delivery, Fetch, Kind, Marker, Order, Stuck }
 
 data Row { id: Int, version: Int, time: Moment }
 
@@ -84,6 +84,20 @@ fn World.is_due(self, row: Row) -> Bool {
   latest < @horizon <= row.time
 }
 
+// Oldest first, with ties in the order that they were fetched. This source has one version of each
+// row at a time, so a row is a change only if an earlier fetch had it within the lookback period.
+fn World.deliveries_from(self, items: [Row]) -> List<Delivery<Row>> {
+  var deliveries = List<Delivery<Row>>()
+  for row in items.filter(row => @is_due(row)) {
+    is_known = @fetched.any((key, time) => key.0 == row.id and time >= @horizon)
+    kind: Kind = if is_known { :changed } else { :new }
+    place = deliveries.count(each => each.item.time <= row.time)
+    deliveries.insert(place, Delivery { kind, item: row })
+  }
+
+  deliveries
+}
+
 // The source's answer before its size limit is applied. Ties come in a different order each time.
 fn World.query(edit self) -> List<Row> {
   var rows = @live_rows().filter(row => @setup.ignores_from or row.time >= @marker.fetch_from())
@@ -101,7 +115,7 @@ fn World.poll(edit self, limit: Int) {
   var items = @query()
   cut_off = items.split_off(min(limit, items.size))
   is_full = items.size == limit
-  expected = items.filter(row => @is_due(row)).map(row => row.key())
+  expected = @deliveries_from(items)
   from = @marker.fetch_from()
   can_move = match @setup.order {
     :oldest_first => items.any(row => row.time > from)
@@ -116,9 +130,8 @@ fn World.poll(edit self, limit: Int) {
   }
 
   batch = @pick(fetch)
-  delivered = batch.deliveries.map(each => each.item.key())
-  expect delivered.sorted() == expected.sorted()
-  expect batch.deliveries.map(each => each.item.time).is_sorted()
+  expect batch.deliveries == expected
+  expect batch.too_old == items.count(row => row.time < @horizon)
   for row in cut_off.filter(row => row.time >= from) {
     expect batch.has_more and batch.marker.fetch_from() <= row.time
   }
