@@ -5,6 +5,10 @@
   timestamp alone, one item dated 2099 would make the marker skip everything until then. Measured
   from the clock alone, a source that stalls would lose its backlog. So the caller also says when
   each fetch started, and the period is measured back from the earlier of the two.
+- **Should the marker wait for a stalled source that also has an item dated in the future?** It
+  doesn't: that item is always the newest, so the clock alone decides. What shows up later than the
+  lookback period, and would have been delivered without that item, is then missed. SPEC.md promises
+  nothing that late, so rule 6 is about the versions that rule 1 covers.
 - **Which items does a size limit cut off?** That depends on the source's order, and a list of tied
   timestamps doesn't show it. So the caller states the order, and there's no default.
 - **Is a version still the same if it comes back with a new timestamp?** It is if the marker
