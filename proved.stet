@@ -32,9 +32,11 @@ pub fn never_repeated(row: Row, start: Marker<Text, Int>, rounds: [Round]) -> In
     batch = poll(round.fetch, marker, round.lookback) catch _ { continue }
     copies = batch.deliveries.count(each => each.item.is_same_version(row))
 
-    // A version is delivered only if it wasn't ruled out, and from then on it is.
+    // A version is delivered only if it wasn't ruled out.
     prove copies <= 1
     prove if copies > 0 { not marker.rules_out(key, row.time) }
+
+    // From then on it is.
     prove if copies > 0 { batch.marker.rules_out(key, row.time) }
     times_delivered += copies
     marker = batch.marker
