@@ -21,3 +21,22 @@ test "the job reports each version of each ticket once" {
     "  new: Imported ticket 8",
   ]
 }
+
+// Polls once a minute, even after a poll has failed, as a scheduler would. Each minute, the desk
+// imports a number of tickets that all tie. Returns the ids that were reported, in order.
+fn reported_ids(import_sizes: [Int]) -> List<Int> {
+  var stdout = FakeStdout.new(), desk = List<Ticket>()
+  var saved = json.encode(Marker<Int, Int>.new(opening_time))
+  with Console = edit stdout {
+    for minute, size in import_sizes {
+      for _ in 0..size { desk.push(written(desk.size, minute * 60, "{desk.size}")) }
+      saved = poll(desk, saved, opening_time + minute * 1m) catch _ { continue }
+    }
+  }
+
+  stdout.out.utf8_lossy().lines().filter_map(line => (try line.strip_prefix("  new: ")).to_int())
+}
+
+test "a poll that gives up doesn't make the next one repeat its tickets" {
+  expect reported_ids([largest_limit + 1, 0]).count(id => id == 0) == 1
+}
