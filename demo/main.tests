@@ -40,3 +40,17 @@ fn reported_ids(import_sizes: [Int]) -> List<Int> {
 test "a poll that gives up doesn't make the next one repeat its tickets" {
   expect reported_ids([largest_limit + 1, 0]).count(id => id == 0) == 1
 }
+
+// These sizes fall on both sides of both limits.
+data Import { is_large: Bool, offset: Int where -3 <= it <= 2 }
+
+test "no ticket is reported twice, and none is missed until the job is stuck" (
+  imports: [Import; 4],
+) {
+  sizes = imports.map(each => each.offset + if each.is_large { largest_limit } else { usual_limit })
+  ids = reported_ids(sizes)
+  expect Set.of(ids).size == ids.size
+
+  first_stuck = sizes.find_where(size => size >= largest_limit) else sizes.size
+  for id in 0..sizes[..first_stuck].sum() { expect ids.has(id) }
+}
