@@ -10,8 +10,8 @@ const opening_time = Moment.from_seconds(1_800_000_000)
 
 data Ticket { id: Int, revision: Int, updated_at: Moment, title: Text }
 
-// Handles all that's new since a saved marker, and returns the marker to save for the next poll.
-fn poll(desk: [Ticket], saved: Str, now: Moment) -> Text {
+// Handles all that's new since the marker in `saved`, which stands for a file or a database row.
+fn poll(desk: [Ticket], edit saved: Text, now: Moment) {
   var marker = json.decode<Marker<Int, Int>>(saved), limit = usual_limit
   loop {
     // A real job reads Clock.now() here, before each fetch.
@@ -32,8 +32,11 @@ fn poll(desk: [Ticket], saved: Str, now: Moment) -> Text {
     }
 
     for each in batch.deliveries { Console.print("  {each.kind.name}: {each.item.title}") }
+
+    // Save after each batch, or a failure later in this poll would make the next one repeat it.
     marker = batch.marker
-    if not batch.has_more { return json.encode(marker) }
+    saved = json.encode(marker)
+    if not batch.has_more { return }
   }
 }
 
@@ -63,6 +66,6 @@ fn main() {
     for ticket in writes { desk[ticket.id] = ticket }
     minute = index + 1
     Console.print("minute {minute}")
-    saved = poll(desk.values(), saved, opening_time + minute * 1m)
+    poll(desk.values(), edit saved, opening_time + minute * 1m)
   }
 }

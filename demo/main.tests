@@ -30,7 +30,7 @@ fn reported_ids(import_sizes: [Int]) -> List<Int> {
   with Console = edit stdout {
     for minute, size in import_sizes {
       for _ in 0..size { desk.push(written(desk.size, minute * 60, "{desk.size}")) }
-      saved = poll(desk, saved, opening_time + minute * 1m) catch _ { continue }
+      poll(desk, edit saved, opening_time + minute * 1m) catch _ {}
     }
   }
 
