@@ -126,12 +126,12 @@ test "the marker waits for a source that has stalled" {
   expect poll(first.marker, [], now: 9000).marker == first.marker
 }
 
-test "beside a future item, the marker waits just one lookback for a source that has stalled" {
+test "a future item doesn't end the wait for a source that has stalled" {
   items: List<Row> = [row("a", 50), row("z", 4_000_000_000)]
   first = poll(start(), items, now: 50)
   second = poll(first.marker, items, now: 9000)
-  third = poll(second.marker, [row("b", 8989), row("c", 8990)], now: 9000)
-  expect shown(third) == "new c1" and third.too_old == 1
+  expect second.marker.fetch_from() == at(40)
+  expect shown(poll(second.marker, items + [row("b", 51)], now: 9060)) == "new b1"
 }
 
 test "neither a longer lookback nor a clock that jumps back moves the marker back" {
