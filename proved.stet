@@ -195,6 +195,45 @@ pub fn never_missed_while_there(
   true
 }
 
+// A source may fall behind the clock by any amount. Until it has shown something more than a
+// lookback newer than a row, that row is still asked for, and the first fetch that holds it
+// delivers it. Items that are dated in the future, after every fetch, don't count.
+pub fn waits_for_a_stalled_source(
+  row: Row,
+  start: Moment,
+  last_started_at: Moment,
+  shortest: Lookback,
+  rounds: [Round],
+) -> Bool {
+  proved require row.time >= start
+  proved require every round in rounds {
+    round.lookback >= shortest
+      and round.fetch.started_at <= last_started_at
+      and every other in round.fetch.items {
+        other.time - row.time <= shortest or other.time > last_started_at
+      }
+  }
+
+  claim result
+
+  var marker = Marker<Text, Int>.new(start)
+  for round in rounds {
+    invariant marker.is_unseen((row.id, row.version), row.time)
+
+    batch = poll(round.fetch, marker, round.lookback) catch _ {
+      if round.fetch.items.has(row) { return false }
+      continue
+    }
+
+    if batch.deliveries.any(each => each.item.is_same_version(row)) { return true }
+    if round.fetch.items.has(row) { return false }
+    if not batch.has_more and batch.marker.fetch_from() > row.time { return false }
+    marker = batch.marker
+  }
+
+  true
+}
+
 // Whether the lookback is long enough for how late the row is, or has been so far. So a poll from
 // before the row's timestamp may have any lookback.
 fn Round.allows_for(self, row: Row, shown_at: Moment) -> Bool {
