@@ -4,11 +4,11 @@
 - **What is the lookback period measured from?** SPEC.md doesn't say. Measured from the newest
   timestamp alone, one item dated 2099 would make the marker skip everything until then. Measured
   from the clock alone, a source that stalls would lose its backlog. So the caller also says when
-  each fetch started, and the period is measured back from the earlier of the two.
-- **Should the marker wait for a stalled source that also has an item dated in the future?** It
-  doesn't: that item is always the newest, so the clock alone decides. What shows up later than the
-  lookback period, and would have been delivered without that item, is then missed. SPEC.md promises
-  nothing that late, so rule 6 is about the versions that rule 1 covers.
+  each fetch started, and the period is measured back from the newest timestamp up to then.
+- **Should the marker go on waiting for a stalled source once the clock reaches a future item?** It
+  doesn't: that item then counts like any other, which keeps the marker small when the source's
+  clock runs ahead. What shows up afterward, dated more than a lookback before it, is missed.
+  SPEC.md promises nothing that late.
 - **Which items does a size limit cut off?** That depends on the source's order, and a list of tied
   timestamps doesn't show it. So the caller states the order, and there's no default.
 - **Is a version still the same if it comes back with a new timestamp?** It is if the marker
@@ -26,7 +26,8 @@
 4. If a full fetch gets me nowhere, I'm told that I'm stuck, and I'm never told so otherwise.
 5. My marker stays small: it remembers nothing from before the lookback period. That period moves on
    with each fetch, even a full one, unless the fetch is empty or may lack its very first timestamp.
-6. An item that's dated in the future can't make me miss others.
+   Timestamps in the future don't move it.
+6. An item can't make me miss others while it's dated in the future, even if the source has stalled.
 
 ## Other rules
 - Items that tie are delivered in the order that they were fetched.

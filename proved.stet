@@ -77,8 +77,8 @@ fn Row.is_among(self, rows: [Row], since: Moment) -> Bool {
 }
 
 // The marker stays small, even in a backlog. Unless a fetch may lack its very first timestamp, the
-// marker then remembers nothing from more than one lookback before that fetch's newest item, or
-// before the run of full fetches began, if that's earlier.
+// marker then remembers nothing from more than one lookback before that fetch's newest item that
+// isn't in the future, or before the run of full fetches began, if that's earlier.
 pub fn stays_small(row: Row, start: Moment, rounds: [Round]) -> ProofOnly<Bool> {
   claim result
 
@@ -99,7 +99,8 @@ pub fn stays_small(row: Row, start: Moment, rounds: [Round]) -> ProofOnly<Bool> 
     spec may_lack_first = fetch.may_lack(marker.fetch_from(), other => other.time)
     spec is_forgotten = batch.marker.remembered(key) is none
     spec is_recent = every other in fetch.items {
-      row.is_among(fetched, since: min(other.time, started_at) - round.lookback)
+      other.time > fetch.started_at
+        or row.is_among(fetched, since: min(other.time, started_at) - round.lookback)
     }
 
     spec has_stayed_small = has_stayed_small and (may_lack_first or is_forgotten or is_recent)
@@ -219,6 +220,11 @@ pub fn waits_for_a_stalled_source(
   var marker = Marker<Text, Int>.new(start)
   for round in rounds {
     invariant marker.is_unseen((row.id, row.version), row.time)
+    invariant every key: (Text, Int) {
+      if marker.remembered(key) is some(time) {
+        time - row.time <= shortest or time > last_started_at
+      }
+    }
 
     batch = poll(round.fetch, marker, round.lookback) catch _ {
       if round.fetch.items.has(row) { return false }

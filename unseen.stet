@@ -185,36 +185,31 @@ pub fn pick<Item: Copy + Owned, Id: Key + Copy + Owned, Version: Key + Copy + Ow
     result.marker.horizon <= max(marker.horizon, fetch.started_at - lookback)
   }
 
-  // A fetch that isn't full brings the horizon up to date, and the next one looks back to it.
+  // After a fetch that isn't full, the next one looks back to the horizon.
   claim if not fetch.is_full {
-    succeeds
-      and not result.has_more
-      and result.marker.fetch_from() == result.marker.horizon
-      and every item in fetch.items {
-        result.marker.horizon
-          >= min(timestamp(item), marker.sweep_start(fetch.started_at)) - lookback
-      }
+    succeeds and not result.has_more and result.marker.fetch_from() == result.marker.horizon
   }
 
-  // So does a full one, unless it may lack its very first timestamp, and then the marker stays.
+  // A fetch brings the horizon up to date. If it may lack its very first timestamp, the marker
+  // stays.
   claim if succeeds {
     if fetch.may_lack(marker.fetch_from(), timestamp) {
       result.marker.horizon == marker.horizon and result.marker.sweep == marker.sweep
     } else {
-      every item in fetch.items {
-        result.marker.horizon
-          >= min(timestamp(item), marker.sweep_start(fetch.started_at)) - lookback
+      every time: Moment {
+        if fetch.has_reached(time, marker, timestamp) {
+          result.marker.horizon >= min(time, marker.sweep_start(fetch.started_at)) - lookback
+        }
       }
     }
   }
 
   // The horizon goes no further than that, so it waits for a source that has stalled.
   claim if succeeds {
-    result.marker.horizon == marker.horizon
-      or fetch.items.any(
-        item => result.marker.horizon
-          == min(timestamp(item), marker.sweep_start(fetch.started_at)) - lookback
-      )
+    result.marker.horizon == marker.horizon or any time: Moment {
+      fetch.has_reached(time, marker, timestamp)
+        and result.marker.horizon == min(time, marker.sweep_start(fetch.started_at)) - lookback
+    }
   }
 
   // The next fetch resumes at the first timestamp that may be incomplete, or else looks back.
@@ -229,12 +224,27 @@ pub fn pick<Item: Copy + Owned, Id: Key + Copy + Owned, Version: Key + Copy + Ow
 
   var next = copy marker
   deliveries = next.deliver(fetch.items.sorted_by(timestamp), identity, timestamp, version)
+  prove next.follows(marker)
+  prove every key, _ in next.seen {
+    marker.seen.has(key) or deliveries.any(each => (identity(each.item), version(each.item)) == key)
+  }
+
+  prove every item in fetch.items {
+    next.rules_out((identity(item), version(item)), timestamp(item))
+  }
 
   times = fetch.items.map(timestamp)
   covered = coverage(times, marker.fetch_from(), fetch.is_full, fetch.order)
   if covered is :nothing and deliveries.is_empty() { fail Stuck { at: marker.fetch_from() } }
 
-  next.advance(covered, times.max(), fetch.started_at, lookback)
+  reached = marker.newest_reached(times, fetch.started_at)
+  prove if reached is some(time) { fetch.has_reached(time, marker, timestamp) }
+  prove every time: Moment {
+    if fetch.has_reached(time, marker, timestamp) { reached is some(newest) and newest >= time }
+  }
+
+  prove (covered is :nothing) == fetch.may_lack(marker.fetch_from(), timestamp)
+  next.advance(covered, reached, fetch.started_at, lookback)
   Batch {
     deliveries,
     marker: next,
@@ -335,15 +345,45 @@ fn coverage(times: [Moment], from: Moment, is_full: Bool, order: Order) -> Cover
   }
 }
 
+// The newest timestamp that a fetch shows the source to have reached. One in the future doesn't
+// count, since the source may have stalled long before it.
+fn Marker.newest_reached(self, times: [Moment], started_at: Moment) -> Moment? {
+  claim if result is some(time) {
+    (times.has(time) or any _, other in @seen { other == time })
+      and time <= started_at
+      and times.any(other => other >= time)
+  }
+
+  claim every time in times {
+    if time <= started_at { result is some(reached) and reached >= time }
+  }
+
+  claim every _, time in @seen {
+    if time <= started_at and times.any(other => other >= time) {
+      result is some(reached) and reached >= time
+    }
+  }
+
+  newest = try times.max()
+  if newest <= started_at { return newest }
+
+  // If the source's clock runs ahead, a fetch may never hold anything from the past. Counting
+  // what's remembered keeps the horizon moving then.
+  (times + @seen.values()).filter(time => time <= started_at).max()
+}
+
 // Moves past what a fetch covered, and forgets what that leaves behind the horizon.
 fn Marker.advance(
   edit self,
   covered: Coverage,
-  newest: Moment?,
+  reached: Moment?,
   fetch_started_at: Moment,
   lookback: Lookback,
 ) {
-  proved require if covered is :before(time) { time > @horizon and newest == time }
+  proved require if covered is :before(time) { time > @horizon and (reached else time) <= time }
+
+  claim @follows(old self)
+  claim every key, time in @seen { (old @seen).get(key) == time }
 
   // Late arrivals can land behind a sweep while it runs. Counting the lookback period from the
   // sweep's first fetch keeps them ahead of the horizon, where the next sweep finds them.
@@ -354,10 +394,7 @@ fn Marker.advance(
     :nothing => return
   }
 
-  // The clock holds the horizon back from an item that's dated in the future, and the newest item
-  // holds it back while the source is stalled.
-  reached = min(started_at, newest else return)
-  horizon = max(@horizon, reached - lookback)
+  horizon = max(@horizon, min(started_at, reached else return) - lookback)
   @horizon = horizon
   @seen.retain((_, time) => time >= horizon)
 }
@@ -373,6 +410,19 @@ pub spec fn Fetch.may_lack(self, time: Moment, timestamp: pure fn(Item) -> Momen
     :newest_first => times.all(fetched => fetched >= time) or not times.reversed().is_sorted()
     :unordered => true
   }
+}
+
+// Whether a fetch shows that the source has got as far as a timestamp. That has to be one that's
+// fetched or remembered, and be neither in the future nor after all that's fetched.
+pub spec fn Fetch.has_reached<Item: Owned, Id: Key + Copy + Owned, Version: Key + Copy + Owned>(
+  self,
+  time: Moment,
+  marker: Marker<Id, Version>,
+  timestamp: pure fn(Item) -> Moment,
+) -> Bool {
+  (@items.any(item => timestamp(item) == time) or any _, other in marker.seen { other == time })
+    and time <= @started_at
+    and @items.any(item => timestamp(item) >= time)
 }
 
 // When the run of full fetches began that a fetch continues, or else when the fetch itself did.

@@ -116,7 +116,7 @@ test "a new timestamp isn't remembered from a fetch that's stuck" {
 test "an item that's dated in the future is delivered once, and hides no others" {
   future = row("z", 4_000_000_000)
   first = poll(start(), [future], now: 100)
-  expect shown(first) == "new z1" and first.marker.fetch_from() == at(90)
+  expect shown(first) == "new z1" and first.marker.fetch_from() == at(0)
   expect shown(poll(first.marker, [row("a", 95), future], now: 160)) == "new a1"
 }
 
@@ -132,6 +132,22 @@ test "a future item doesn't end the wait for a source that has stalled" {
   second = poll(first.marker, items, now: 9000)
   expect second.marker.fetch_from() == at(40)
   expect shown(poll(second.marker, items + [row("b", 51)], now: 9060)) == "new b1"
+}
+
+test "a future item counts like any other once the clock reaches it" {
+  items: List<Row> = [row("a", 50), row("z", 500)]
+  first = poll(start(), items, now: 499)
+  expect first.marker.fetch_from() == at(40)
+  expect poll(first.marker, items, now: 500).marker.fetch_from() == at(490)
+}
+
+test "the marker stays small when all that's fetched is a little ahead of the clock" {
+  var marker = start()
+  for now in 0..200 {
+    batch = poll(marker, [row("a", now + 2, version: now)], now)
+    expect batch.deliveries.size == 1 and batch.marker.seen.size <= 13
+    marker = batch.marker
+  }
 }
 
 test "neither a longer lookback nor a clock that jumps back moves the marker back" {

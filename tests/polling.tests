@@ -136,11 +136,11 @@ fn World.poll(edit self, limit: Int) {
     expect batch.has_more and batch.marker.fetch_from() <= row.time
   }
 
+  resume_at = if not is_full or can_move { @move_on(fetch) } else { from }
   for row in items {
     @fetched[row.key()] = max(row.time, @fetched.get(row.key()) else row.time)
   }
 
-  resume_at = if not is_full or can_move { @move_on(fetch) } else { from }
   expect batch.marker.horizon == @horizon
   expect batch.has_more == (resume_at is not none)
   expect batch.marker.fetch_from() == (resume_at else @horizon)
@@ -159,7 +159,12 @@ fn World.move_on(edit self, fetch: Fetch<Row>) -> Moment? {
   is_cut_off = fetch.is_full and fetch.order is :oldest_first
   @run_started_at = if is_cut_off { started_at } else { none }
   newest = try fetch.items.map(row => row.time).max()
-  @horizon = max(@horizon, min(newest, started_at) - @lookback())
+  for time in fetch.items.map(row => row.time) + @fetched.values() {
+    if time <= min(newest, @now) {
+      @horizon = max(@horizon, min(time, started_at) - @lookback())
+    }
+  }
+
   if is_cut_off { newest } else { none }
 }
 
