@@ -1,5 +1,6 @@
 // Laws about a whole series of polls. This file is only here for its proofs, and can't be imported
 // by the package's users.
+import json
 import ./unseen { Batch, Fetch, Lookback, Marker, Stuck }
 
 pub data Row { id: Text, version: Int, time: Moment, body: Text }
@@ -13,6 +14,11 @@ fn poll(fetch: Fetch<Row>, marker: Marker<Text, Int>, lookback: Lookback) -> Bat
 }
 
 fn Row.is_same_version(self, other: Row) -> Bool { (@id, @version) == (other.id, other.version) }
+
+// A marker that's saved between polls comes back with nothing lost.
+pub proof fn reads_back(marker: Marker<Text, Int>) {
+  claim json.try_decode<Marker<Text, Int>>(json.encode(marker)) == marker
+}
 
 // Whatever the source returns, a version is delivered at most once, unless its timestamp moves.
 pub fn never_repeated(row: Row, start: Marker<Text, Int>, rounds: [Round]) -> Int {
@@ -33,6 +39,7 @@ pub fn never_repeated(row: Row, start: Marker<Text, Int>, rounds: [Round]) -> In
     copies = batch.deliveries.count(each => each.item.is_same_version(row))
 
     // A version is delivered only if it wasn't ruled out.
+    prove copies == batch.deliveries.count(each => (each.item.id, each.item.version) == key)
     prove copies <= 1
     prove if copies > 0 { not marker.rules_out(key, row.time) }
 
@@ -148,6 +155,8 @@ pub fn never_missed(
     prove if marker.fetch_from() <= row.time { items.has(row) }
     batch = poll(Fetch { ..round.fetch, items }, marker, round.lookback)
     if batch.deliveries.any(each => each.item.is_same_version(row)) { return true }
+    prove index == 0 and marker.sweep_start(round.fetch.started_at) <= shown_at
+    prove batch.marker.horizon <= row.time
     marker = batch.marker
   }
 

@@ -79,6 +79,8 @@ Stuck is Shown {
 
 // The marker for a first poll, which wants the items whose timestamp is at or after `start`.
 pub fn Marker.new(start: Moment) -> Marker<Id, Version> {
+  claim result.horizon == start and result.fetch_from() == start and result.seen.is_empty()
+
   Marker { horizon: start, seen: Map(), sweep: none }
 }
 
