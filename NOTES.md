@@ -14,6 +14,12 @@
 - **Is a version still the same if it comes back with a new timestamp?** It is if the marker
   still remembers it when that timestamp is fetched. Otherwise there's no telling, so it's delivered
   again. That falls short of SPEC.md's "exactly once", which would take a marker that never forgets.
+- **Should a newest-first source's ties be reversed?** They aren't, since `order` says nothing about
+  ties. So if a log of changes lists two versions of an item with one timestamp, newest first, the
+  older is delivered last. Such a caller has to order its ties before it calls `pick`.
+- **Should too many ties in the future stop the job?** They do: it's stuck there, and asks for nothing
+  earlier until a larger fetch gets past them. Going back to the horizon would keep present items
+  coming, but SPEC.md wants a full fetch that makes no progress reported.
 
 ## Rules that must always hold
 1. I never miss a version that shows up within the lookback period of its timestamp, as long as the

@@ -53,6 +53,26 @@ test "a stale copy doesn't bring an earlier version back" {
   expect shown(poll(stale.marker, [row("a", 6, version: 2)])) == ""
 }
 
+test "an edit that's undone is delivered only if its version includes the timestamp" {
+  var by_hash = start(), with_time = Marker<Text, (Int, Int)>.new(at(0))
+  for second, hash in [7, 8, 7] {
+    items: List<Row> = [row("a", second, hash)]
+    plain = poll(by_hash, items)
+    expect plain.deliveries.is_empty() == (second == 2)
+    by_hash = plain.marker
+
+    fetch = Fetch { items, started_at: at(second), is_full: false, order: :unordered }
+    timed = pick(fetch, with_time, 10s, r => r.id, r => at(r.second), r => (r.second, r.version))
+    expect timed.deliveries.size == 1
+    with_time = timed.marker
+  }
+}
+
+test "two versions of an item that tie keep their order, whatever the source's" {
+  batch = poll(start(), [row("a", 5, version: 2), row("a", 5)], full: each(Order.all))
+  expect shown(batch) == "new a2, changed a1"
+}
+
 test "an unsorted fetch with repeats is delivered oldest first, once each" {
   items: List<Row> = [row("a", 7, version: 2), row("c", 5), row("b", 5), row("a", 3), row("c", 5)]
   expect shown(poll(start(), items)) == "new a1, new c1, new b1, changed a2"
@@ -229,6 +249,16 @@ test "more ties than fit in a fetch are stuck, until the limit is raised" {
   first = poll(start(), ties, full: :oldest_first)
   expect poll(first.marker, ties, full: :oldest_first) fails Stuck { at: at(5) }
   expect shown(poll(first.marker, ties + [row("c", 5)])) == "new c1"
+}
+
+test "ties in the future hold up newer arrivals while they're stuck, but lose none" {
+  ties: List<Row> = [row("y", 5000), row("z", 5000)]
+  first = poll(start(), ties, now: 50, full: :oldest_first)
+  expect poll(first.marker, ties, now: 900, full: :oldest_first) fails Stuck { at: at(5000) }
+
+  second = poll(first.marker, ties, now: 900)
+  expect second.marker.fetch_from() == at(0)
+  expect shown(poll(second.marker, ties + [row("a", 60)], now: 960)) == "new a1"
 }
 
 test "a full fetch that can't move the marker still delivers what's unseen" {
