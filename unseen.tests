@@ -24,6 +24,12 @@ fn poll(
   pick(fetch, marker, lookback, r => r.id, r => at(r.second), r => r.version)
 }
 
+// A poll at second 110 of a source with this order, with a minute's lookback.
+fn poll_in(order: Order, marker: RowMarker, items: List<Row>, is_full: Bool = false) -> RowBatch {
+  fetch = Fetch { items, started_at: at(110), is_full, order }
+  pick(fetch, marker, 1m, r => r.id, r => at(r.second), r => r.version)
+}
+
 // Describes the deliveries, as in "new a1, changed a2".
 fn shown(batch: RowBatch) -> Text {
   batch.deliveries.map(each => "{each.kind.name} {each.item.id}{each.item.version}").join(", ")
@@ -304,6 +310,25 @@ test "a marker that's saved between full fetches carries on where it was" {
   restored = json.decode<RowMarker>(saved)
   expect restored.fetch_from() == at(50)
   expect shown(poll(restored, [row("b", 50), row("c", 50)])) == "new c1"
+}
+
+// An earlier release saved this, after it delivered version 2 of an item and then version 1.
+const saved_with_ties = `{"horizon":"1970-01-01T00:00:40.000Z",`
+  + `"seen":[[["a",2],"1970-01-01T00:01:40.000Z"],[["a",1],"1970-01-01T00:01:40.000Z"]]}`
+
+test "a marker that an earlier release saved among ties neither misses nor repeats any" {
+  restored = json.decode<RowMarker>(saved_with_ties)
+  expect restored.fetch_from() == at(40)
+
+  items: List<Row> = [
+    row("a", 100, version: 3),
+    row("a", 100, version: 2),
+    row("a", 100),
+    row("b", 40),
+  ]
+  batch = poll_in(:newest_first, restored, items)
+  expect shown(batch) == "new b1, changed a3"
+  expect shown(poll_in(:newest_first, batch.marker, items)) == ""
 }
 
 test "a saved marker that's incomplete or contradicts itself is refused" {
