@@ -74,9 +74,49 @@ test "an edit that's undone is delivered only if its version includes the timest
   }
 }
 
-test "two versions of an item that tie keep their order, whatever the source's" {
-  batch = poll(start(), [row("a", 5, version: 2), row("a", 5)], full: each(Order.all))
-  expect shown(batch) == "new a2, changed a1"
+test "a log's ties are delivered oldest first, whichever way round it's listed" {
+  log: List<Row> = [row("b", 99), row("a", 100), row("a", 100, version: 2), row("c", 101)]
+  order = each(Order.oldest_first, Order.newest_first)
+  batch = poll_in(order, start(), if order is :newest_first { log.reversed() } else { log })
+  expect shown(batch) == "new b1, new a1, changed a2, new c1"
+  expect batch.marker.fetch_from() == at(41)
+}
+
+test "an unordered source's ties keep the order that they were fetched in" {
+  items: List<Row> = [row("a", 100, version: 2), row("b", 99), row("a", 100)]
+  expect shown(poll_in(:unordered, start(), items)) == "new b1, new a2, changed a1"
+}
+
+test "two versions that tie in a full fetch are turned round only if it's newest first" {
+  order = each(Order.all)
+  batch = poll(start(), [row("a", 5, version: 2), row("a", 5)], full: order)
+  expect shown(batch)
+    == if order is :newest_first { "new a1, changed a2" } else { "new a2, changed a1" }
+}
+
+test "a full fetch of newest-first ties is turned round, holds the marker and then is stuck" {
+  ties: List<Row> = [row("z", 100), row("y", 100), row("x", 100)]
+  first = poll_in(:newest_first, start(), ties, is_full: true)
+  expect shown(first) == "new x1, new y1, new z1"
+  expect first.has_more and first.marker.fetch_from() == at(0)
+  expect poll_in(:newest_first, first.marker, ties, is_full: true) fails Stuck { at: at(0) }
+}
+
+test "newest-first edits that tie with a delivered version come oldest first" {
+  first = poll_in(:newest_first, start(), [row("a", 100)])
+  expect shown(first) == "new a1"
+  items = [3, 2, 1].map(version => row("a", 100, version))
+  expect shown(poll_in(:newest_first, first.marker, items)) == "changed a2, changed a3"
+}
+
+test "ties go by the stated order, even if the fetch isn't in it" {
+  items: List<Row> = [row("p", 90), row("r", 100), row("q", 100), row("o", 90)]
+  expect shown(poll_in(:newest_first, start(), items)) == "new o1, new p1, new q1, new r1"
+}
+
+test "a version that's listed twice among newest-first ties takes its older place" {
+  items = ["b", "c", "b", "a"].map(id => row(id, 100))
+  expect shown(poll_in(:newest_first, start(), items)) == "new a1, new b1, new c1"
 }
 
 test "an unsorted fetch with repeats is delivered oldest first, once each" {
