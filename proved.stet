@@ -20,6 +20,21 @@ pub proof fn reads_back(marker: Marker<Text, Int>) {
   claim json.try_decode<Marker<Text, Int>>(json.encode(marker)) == marker
 }
 
+// A fetch that isn't full gives the same deliveries, in the same order and of the same kinds,
+// whether it's passed oldest first, or backwards as newest first.
+pub proof fn same_either_way(
+  fetch: Fetch<Row>,
+  mirror: Fetch<Row>,
+  marker: Marker<Text, Int>,
+  lookback: Lookback,
+) {
+  require fetch.order is :oldest_first, not fetch.is_full
+  require mirror.order is :newest_first, not mirror.is_full
+  require mirror.items == fetch.items.reversed()
+
+  claim poll(fetch, marker, lookback).deliveries == poll(mirror, marker, lookback).deliveries
+}
+
 // Whatever the source returns, a version is delivered at most once, unless its timestamp moves.
 pub fn never_repeated(row: Row, start: Marker<Text, Int>, rounds: [Round]) -> Int {
   proved require every round in rounds {

@@ -119,6 +119,20 @@ pub fn pick<Item: Copy + Owned, Id: Key + Copy + Owned, Version: Key + Copy + Ow
     result.deliveries.map(each => timestamp(each.item)).is_sorted()
   }
 
+  // None overtakes an unseen version that's ahead of it, even if they tie. So a version that's
+  // listed more than once is delivered at its first place.
+  claim if succeeds {
+    every index, each in result.deliveries {
+      any place, item in fetch.items {
+        identical(each.item, item) and every other_place, other in fetch.items {
+          if fetch.is_ahead(other_place, place, timestamp) {
+            not marker.is_waiting(other, result.deliveries[..index], identity, timestamp, version)
+          }
+        }
+      }
+    }
+  }
+
   // One is a change exactly when its item was remembered, or has just been delivered.
   claim if succeeds {
     every index, each in result.deliveries {
@@ -414,6 +428,21 @@ pub spec fn Fetch.may_lack(self, time: Moment, timestamp: pure fn(Item) -> Momen
   }
 }
 
+// Whether the item at one place in a fetch counts as older than the item at another.
+pub spec fn Fetch.is_ahead(
+  self,
+  place: Int,
+  other_place: Int,
+  timestamp: pure fn(Item) -> Moment,
+) -> Bool {
+  require 0 <= place < @items.size, 0 <= other_place < @items.size
+
+  time = timestamp(@items[place])
+  other_time = timestamp(@items[other_place])
+  if time != other_time { return time < other_time }
+  if @order is :newest_first { place > other_place } else { place < other_place }
+}
+
 // Whether a fetch shows that the source has got as far as a timestamp. That has to be one that's
 // fetched or remembered, and be neither in the future nor after all that's fetched.
 pub spec fn Fetch.has_reached<Item: Owned, Id: Key + Copy + Owned, Version: Key + Copy + Owned>(
@@ -447,6 +476,20 @@ pub spec fn Marker.knows(self, id: Id) -> Bool {
 // Whether a version would be delivered, if it were fetched with this timestamp.
 pub spec fn Marker.is_unseen(self, key: (Id, Version), time: Moment) -> Bool {
   time >= @horizon and not @seen.has(key)
+}
+
+// Whether an item's version is unseen, and isn't among the deliveries so far.
+pub spec fn Marker.is_waiting<Id: Key + Copy + Owned, Version: Key + Copy + Owned, Item: Owned>(
+  self,
+  item: Item,
+  deliveries: [Delivery<Item>],
+  identity: pure fn(Item) -> Id,
+  timestamp: pure fn(Item) -> Moment,
+  version: pure fn(Item) -> Version,
+) -> Bool {
+  key = (identity(item), version(item))
+  @is_unseen(key, timestamp(item))
+    and not deliveries.any(each => (identity(each.item), version(each.item)) == key)
 }
 
 // Whether a version can never be delivered with this timestamp, because that's behind the horizon

@@ -84,14 +84,20 @@ fn World.is_due(self, row: Row) -> Bool {
   latest < @horizon <= row.time
 }
 
-// Oldest first, with ties in the order that they were fetched. This source has one version of each
-// row at a time, so a row is a change only if an earlier fetch had it within the lookback period.
+// Oldest first. A row goes after the ties that were fetched before it, unless the source is newest
+// first. This source has one version of each row at a time, so a row is a change only if an earlier
+// fetch had it within the lookback period.
 fn World.deliveries_from(self, items: [Row]) -> List<Delivery<Row>> {
   var deliveries = List<Delivery<Row>>()
   for row in items.filter(row => @is_due(row)) {
     is_known = @fetched.any((key, time) => key.0 == row.id and time >= @horizon)
     kind: Kind = if is_known { :changed } else { :new }
-    place = deliveries.count(each => each.item.time <= row.time)
+    place = deliveries.count(each => if each.item.time == row.time {
+      @setup.order is not :newest_first
+    } else {
+      each.item.time < row.time
+    })
+
     deliveries.insert(place, Delivery { kind, item: row })
   }
 
@@ -206,4 +212,29 @@ test "a backlog is delivered with a marker that holds one lookback of it" (seed:
   }
 
   expect world.fetched.size == 300
+}
+
+// With few items and a slow clock, several versions of one item often tie.
+data Write { id: Int where 0 <= it <= 2, is_next_second: Bool, is_polled: Bool }
+
+test "a log of changes is delivered as it was written, whichever way round it's listed" (
+  writes: [Write; 12],
+  is_newest_first: Bool,
+) {
+  order: Order = if is_newest_first { :newest_first } else { :oldest_first }
+  var marker = Marker<Int, Int>.new(Moment.epoch()), now = Moment.epoch()
+  var log = List<Row>(), delivered = List<Row>()
+  for write in writes {
+    if write.is_next_second { now += 1s }
+    log.push(Row { id: write.id, version: log.size, time: now })
+    if not write.is_polled { continue }
+
+    var items = log.filter(row => row.time >= marker.fetch_from())
+    if is_newest_first { items.reverse() }
+    fetch = Fetch { items, started_at: now, is_full: false, order }
+    batch = unseen.pick(fetch, marker, 2s, row => row.id, row => row.time, row => row.version)
+    delivered.extend(batch.deliveries.map(each => each.item))
+    expect delivered == log
+    marker = batch.marker
+  }
 }
