@@ -32,7 +32,8 @@ Marker is Equal
 // the horizon would get nowhere once the lookback period held more items than one fetch does.
 data Sweep { started_at: Moment, resume_at: Moment }
 
-// How the source sorts items by timestamp before it applies its size limit.
+// How the source sorts items by timestamp before it applies its size limit. Items that tie are
+// delivered in the order that they were fetched, or in the reverse of that if it's `newest_first`.
 pub type Order = oldest_first | newest_first | unordered
 
 // One answer from the source.
@@ -239,7 +240,18 @@ pub fn pick<Item: Copy + Owned, Id: Key + Copy + Owned, Version: Key + Copy + Ow
   }
 
   var next = copy marker
-  deliveries = next.deliver(fetch.items.sorted_by(timestamp), identity, timestamp, version)
+  items = fetch.in_delivery_order(timestamp)
+  deliveries = next.deliver(items, identity, timestamp, version)
+  prove every index, each in deliveries {
+    any place, item in fetch.items {
+      identical(each.item, item) and every other_place, other in fetch.items {
+        if fetch.is_ahead(other_place, place, timestamp) {
+          not marker.is_waiting(other, deliveries[..index], identity, timestamp, version)
+        }
+      }
+    }
+  }
+
   prove next.follows(marker)
   prove every key, _ in next.seen {
     marker.seen.has(key) or deliveries.any(each => (identity(each.item), version(each.item)) == key)
@@ -269,6 +281,47 @@ pub fn pick<Item: Copy + Owned, Id: Key + Copy + Owned, Version: Key + Copy + Ow
   }
 }
 
+// The items, oldest first. A source that's newest first is taken to list its ties that way too.
+fn Fetch.in_delivery_order<Item: Copy + Owned>(
+  self,
+  timestamp: pure fn(Item) -> Moment,
+) -> List<Item> {
+  claim is_permutation(result, @items) and result.map(timestamp).is_sorted()
+  claim every at, each in result {
+    any place, item in @items {
+      identical(each, item) and every other_place, other in @items {
+        if @is_ahead(other_place, place, timestamp) {
+          result[..at].any(earlier => identical(earlier, other))
+        }
+      }
+    }
+  }
+
+  var items = copy @items
+  if @order is :newest_first { items.reverse() }
+  spec unsorted = items
+  items.sort_by(timestamp)
+
+  // The sort is stable.
+  prove every at, each in items {
+    any place, item in unsorted {
+      identical(each, item) and every other_place, other in unsorted {
+        if timestamp(other) < timestamp(item)
+            or (timestamp(other) == timestamp(item) and other_place < place) {
+          items[..at].any(earlier => identical(earlier, other))
+        }
+      }
+    }
+  }
+
+  prove every place, item in @items {
+    at = if @order is :newest_first { unsorted.size - 1 - place } else { place }
+    identical(item, unsorted[at])
+  }
+
+  items
+}
+
 // Remembers the items, and returns those whose version wasn't remembered already.
 fn Marker.deliver<Id: Key + Copy + Owned, Version: Key + Copy + Owned, Item: Copy + Owned>(
   edit self,
@@ -281,6 +334,41 @@ fn Marker.deliver<Id: Key + Copy + Owned, Version: Key + Copy + Owned, Item: Cop
 
   claim result.is_empty()
     == not items.any(item => (old self).is_unseen((identity(item), version(item)), timestamp(item)))
+
+  claim @horizon == old @horizon and @sweep == old @sweep and @follows(old self)
+  claim every item in items { @rules_out((identity(item), version(item)), timestamp(item)) }
+  claim every key, _ in @seen {
+    (old @seen).has(key) or result.any(each => (identity(each.item), version(each.item)) == key)
+  }
+
+  claim every key, time in @seen {
+    (old @seen).get(key) == time
+      or items.any(item => (identity(item), version(item)) == key and timestamp(item) == time)
+  }
+
+  claim every key: (Id, Version) {
+    is_due = items.any(
+      item => (identity(item), version(item)) == key and (old self).is_unseen(key, timestamp(item))
+    )
+
+    result.count(each => (identity(each.item), version(each.item)) == key)
+      == if is_due { 1 } else { 0 }
+  }
+
+  claim every at, each in result {
+    (each.kind is :changed)
+      == ((old self).knows(identity(each.item))
+        or result[..at].any(earlier => identity(earlier.item) == identity(each.item)))
+  }
+
+  claim result.map(each => timestamp(each.item)).is_sorted()
+  claim every at, each in result {
+    any place, item in items {
+      identical(each.item, item) and every other in items[..place] {
+        not (old self).is_waiting(other, result[..at], identity, timestamp, version)
+      }
+    }
+  }
 
   var known = Set.of(@seen.map((key, _) => key.0))
   var deliveries = List<Delivery<Item>>()
@@ -331,6 +419,14 @@ fn Marker.deliver<Id: Key + Copy + Owned, Version: Key + Copy + Owned, Item: Cop
 
     invariant deliveries.map(each => timestamp(each.item)).is_sorted()
 
+    invariant every at, each in deliveries {
+      any place, done in items {
+        identical(each.item, done) and every other in items[..place] {
+          not (old self).is_waiting(other, deliveries[..at], identity, timestamp, version)
+        }
+      }
+    }
+
     time = timestamp(item)
     if time < @horizon { continue }
 
@@ -339,7 +435,13 @@ fn Marker.deliver<Id: Key + Copy + Owned, Version: Key + Copy + Owned, Item: Cop
       @seen[key] = max(earlier, time)
     } else {
       kind: Kind = if known.add(key.0) { :new } else { :changed }
+      prove every done in items[..index] {
+        not (old self).is_waiting(done, deliveries, identity, timestamp, version)
+      }
+
+      spec so_far = deliveries
       deliveries.push(Delivery { kind, item })
+      prove every at in 0..deliveries.size { identical(deliveries[..at], so_far[..at]) }
       @seen[key] = time
     }
   }

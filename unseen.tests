@@ -308,8 +308,9 @@ test "ties in the future hold up newer arrivals while they're stuck, but lose no
 }
 
 test "a full fetch that can't move the marker still delivers what's unseen" {
-  first = poll(start(), [row("a", 0), row("b", 0)], full: each(Order.all))
-  expect shown(first) == "new a1, new b1"
+  order = each(Order.all)
+  first = poll(start(), [row("a", 0), row("b", 0)], full: order)
+  expect shown(first) == if order is :newest_first { "new b1, new a1" } else { "new a1, new b1" }
   expect first.has_more and first.marker.fetch_from() == at(0)
 }
 
