@@ -1,7 +1,10 @@
 # Notes
 
 ## Open questions
-None.
+- A job that passes no tokens should need no edit, but `Fetch` and `Delivery` each gain a field. Both
+  have defaults, so code that builds or reads them is unaffected. A pattern that lists every field,
+  such as `Delivery { kind, item }`, has to add `..`, and Stet has no way to add a field that avoids
+  that. Is that acceptable?
 
 ## Rules that must always hold
 1. I never miss a version that shows up within the lookback period of its timestamp, as long as the
@@ -11,7 +14,8 @@ None.
    the horizon has passed every one that it was fetched with before. When the source re-dated it
    makes no difference, and a fetch that's stuck doesn't count.
 3. The marker never passes a timestamp whose items may have been cut off.
-4. If a full fetch gets me nowhere, I'm told that I'm stuck, and I'm never told so otherwise.
+4. If a full fetch gets me nowhere, I'm told that I'm stuck, and I'm never told so otherwise. A token
+   that differs from the one that my marker holds gets me somewhere, even on an empty page.
 5. My marker stays small: it remembers nothing from before the lookback period. That period moves on
    with each fetch, even a full one, unless the fetch is empty or may lack its very first timestamp.
    Timestamps in the future don't move it.
@@ -20,6 +24,13 @@ None.
    whether I pass it oldest first, or pass the same list backwards as newest first.
 8. A marker that I saved with an earlier release still works, and makes me neither miss nor repeat
    anything.
+9. If the source's pages skip nothing that it had when I asked for the first, paging makes me neither
+   miss nor repeat a version, whatever shows up between pages, and wherever I pause, save or drop the
+   token.
+10. If each page has a new token, until a last that isn't full, I'm never stuck and I catch up, in any
+    order and however many items tie.
+11. If I pass no tokens, my job needs no edit, keeps its saved marker, and gets the same answers as
+    before there were tokens, apart from being told what is outdated.
 
 ## Other rules
 - The caller says when each fetch started, and the lookback period is measured back from the newest
@@ -35,6 +46,18 @@ None.
   version that's listed more than once is delivered at the first place that this gives it.
 - Versions are only compared for equality. An older one that's first seen after a newer one is
   delivered as a change, and a return to one that's still remembered isn't delivered.
-- An empty fetch doesn't move the horizon, and nothing moves it back. So a longer lookback takes
-  effect gradually. A shorter one applies at once, even to what arrived behind a run of full
-  fetches.
+- A delivery is outdated if, before its fetch, the marker remembered another version of its item with
+  a later timestamp that isn't in the future at that fetch's start. Its kind and place don't change.
+- An empty fetch doesn't move the horizon, unless it ends a run that has had a token, and nothing
+  moves it back. So a longer lookback takes effect gradually. A shorter one applies at once, even to
+  what arrived behind a run of full fetches.
+- A fetch with a token counts as full, and an empty token counts as none. The marker keeps the token,
+  and the point that the first page was asked from, until a fetch has none or there's no more.
+  Dropping the token changes nothing else.
+- The first page with a token begins a run of full fetches, unless one is under way, and the run
+  lasts until there's no more. The horizon then moves to one lookback before the newest timestamp
+  that any of its pages reached, or before the run began if that's earlier.
+- A run's pages are its first fetch with a token and all that follow, with a token or without.
+  Earlier fetches of the run moved the horizon when they came, and aren't counted again at its end.
+- A page that's stuck leaves the marker as it was, so it still holds its token, even if that page had
+  none.
