@@ -21,7 +21,8 @@ pub proof fn reads_back(marker: Marker<Text, Int>) {
 }
 
 // A fetch that isn't full gives the same deliveries, in the same order and of the same kinds,
-// whether it's passed oldest first, or backwards as newest first.
+// whether it's passed oldest first, or backwards as newest first. Which of them are outdated also
+// depends on when it started.
 pub proof fn same_either_way(
   fetch: Fetch<Row>,
   mirror: Fetch<Row>,
@@ -32,7 +33,12 @@ pub proof fn same_either_way(
   require mirror.order is :newest_first, not mirror.is_full
   require mirror.items == fetch.items.reversed()
 
-  claim poll(fetch, marker, lookback).deliveries == poll(mirror, marker, lookback).deliveries
+  claim poll(fetch, marker, lookback).deliveries.map(each => (each.kind, each.item))
+    == poll(mirror, marker, lookback).deliveries.map(each => (each.kind, each.item))
+
+  claim if fetch.started_at == mirror.started_at {
+    poll(fetch, marker, lookback).deliveries == poll(mirror, marker, lookback).deliveries
+  }
 }
 
 // Whatever the source returns, a version is delivered at most once, unless its timestamp moves.

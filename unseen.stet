@@ -53,7 +53,12 @@ type Coverage = everything | before(Moment) | nothing
 // it has left the lookback period is `new` again.
 pub type Kind = new | changed
 
-pub data Delivery<Item: Owned> { kind: Kind, item: Item }
+pub data Delivery<Item: Owned> {
+  kind: Kind,
+  item: Item,
+  // Whether an earlier batch had a newer version of the item, which this one mustn't replace.
+  is_outdated: Bool = false,
+}
 
 // What `pick` made of a fetch.
 pub data Batch<Item: Owned, Id: Key + Copy + Owned, Version: Key + Copy + Owned> {
@@ -142,6 +147,14 @@ pub fn pick<Item: Copy + Owned, Id: Key + Copy + Owned, Version: Key + Copy + Ow
           or result.deliveries[..index].any(
             earlier => identity(earlier.item) == identity(each.item)
           ))
+    }
+  }
+
+  // One is outdated exactly when a later version was remembered, which isn't in the future.
+  claim if succeeds {
+    every each in result.deliveries {
+      each.is_outdated
+        == marker.knows_later(identity(each.item), timestamp(each.item), fetch.started_at)
     }
   }
 
@@ -241,7 +254,7 @@ pub fn pick<Item: Copy + Owned, Id: Key + Copy + Owned, Version: Key + Copy + Ow
 
   var next = copy marker
   items = fetch.in_delivery_order(timestamp)
-  deliveries = next.deliver(items, identity, timestamp, version)
+  deliveries = next.deliver(items, fetch.started_at, identity, timestamp, version)
   prove every index, each in deliveries {
     any place, item in fetch.items {
       identical(each.item, item) and every other_place, other in fetch.items {
@@ -326,6 +339,7 @@ fn Fetch.in_delivery_order<Item: Copy + Owned>(
 fn Marker.deliver<Id: Key + Copy + Owned, Version: Key + Copy + Owned, Item: Copy + Owned>(
   edit self,
   items: [Item],
+  now: Moment,
   identity: pure fn(Item) -> Id,
   timestamp: pure fn(Item) -> Moment,
   version: pure fn(Item) -> Version,
@@ -361,6 +375,10 @@ fn Marker.deliver<Id: Key + Copy + Owned, Version: Key + Copy + Owned, Item: Cop
         or result[..at].any(earlier => identity(earlier.item) == identity(each.item)))
   }
 
+  claim every each in result {
+    each.is_outdated == (old self).knows_later(identity(each.item), timestamp(each.item), now)
+  }
+
   claim result.map(each => timestamp(each.item)).is_sorted()
   claim every at, each in result {
     any place, item in items {
@@ -370,7 +388,7 @@ fn Marker.deliver<Id: Key + Copy + Owned, Version: Key + Copy + Owned, Item: Cop
     }
   }
 
-  var known = Set.of(@seen.map((key, _) => key.0))
+  var known = @known_items(now)
   var deliveries = List<Delivery<Item>>()
   for index, item in items {
     invariant @horizon == old @horizon and @sweep == old @sweep and @follows(old self)
@@ -407,10 +425,20 @@ fn Marker.deliver<Id: Key + Copy + Owned, Version: Key + Copy + Owned, Item: Cop
       known.has(id) == ((old self).knows(id) or deliveries.any(each => identity(each.item) == id))
     }
 
+    invariant every id: Id, time: Moment {
+      if time >= @horizon {
+        (known.get(id) is some(latest) and time < latest) == (old self).knows_later(id, time, now)
+      }
+    }
+
     invariant every at, each in deliveries {
       (each.kind is :changed)
         == ((old self).knows(identity(each.item))
           or deliveries[..at].any(earlier => identity(earlier.item) == identity(each.item)))
+    }
+
+    invariant every each in deliveries {
+      each.is_outdated == (old self).knows_later(identity(each.item), timestamp(each.item), now)
     }
 
     invariant every each in deliveries {
@@ -434,19 +462,40 @@ fn Marker.deliver<Id: Key + Copy + Owned, Version: Key + Copy + Owned, Item: Cop
     if @seen.get(key) is some(earlier) {
       @seen[key] = max(earlier, time)
     } else {
-      kind: Kind = if known.add(key.0) { :new } else { :changed }
+      kind: Kind = if known.has(key.0) { :changed } else { :new }
+      is_outdated = time < known.get_or_insert(key.0, @horizon)
       prove every done in items[..index] {
         not (old self).is_waiting(done, deliveries, identity, timestamp, version)
       }
 
       spec so_far = deliveries
-      deliveries.push(Delivery { kind, item })
+      deliveries.push(Delivery { kind, item, is_outdated })
       prove every at in 0..deliveries.size { identical(deliveries[..at], so_far[..at]) }
       @seen[key] = time
     }
   }
 
   deliveries
+}
+
+// Each item that's remembered, with the timestamp before which a version of it is outdated. A
+// version in the future outdates nothing, or a wrong date would outdate every edit that follows it.
+fn Marker.known_items(self, now: Moment) -> Map<Id, Moment> {
+  claim every id: Id { result.has(id) == @knows(id) }
+  claim every id: Id, time: Moment {
+    if time >= @horizon {
+      (result.get(id) is some(latest) and time < latest) == @knows_later(id, time, now)
+    }
+  }
+
+  var known = Map<Id, Moment>()
+  known.reserve(@seen.size)
+  for key, time in @seen {
+    edit latest = known.get_or_insert(key.0, @horizon)
+    if time <= now { latest = max(latest, time) }
+  }
+
+  known
 }
 
 // A full fetch that isn't in the order it should be is sorted by something else, so anything may be
@@ -573,6 +622,11 @@ pub spec fn Marker.remembered(self, key: (Id, Version)) -> Moment? { @seen.get(k
 // Whether any version of an item is remembered.
 pub spec fn Marker.knows(self, id: Id) -> Bool {
   any key, _ in @seen { key.0 == id }
+}
+
+// Whether a version of an item is remembered with a later timestamp, which isn't in the future.
+pub spec fn Marker.knows_later(self, id: Id, time: Moment, now: Moment) -> Bool {
+  any key, later in @seen { key.0 == id and time < later <= now }
 }
 
 // Whether a version would be delivered, if it were fetched with this timestamp.

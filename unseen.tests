@@ -30,9 +30,14 @@ fn poll_in(order: Order, marker: RowMarker, items: List<Row>, is_full: Bool = fa
   pick(fetch, marker, 1m, r => r.id, r => at(r.second), r => r.version)
 }
 
-// Describes the deliveries, as in "new a1, changed a2".
+// Describes the deliveries, as in "new a2, changed a3, changed a1 (outdated)".
 fn shown(batch: RowBatch) -> Text {
-  batch.deliveries.map(each => "{each.kind.name} {each.item.id}{each.item.version}").join(", ")
+  batch.deliveries
+    .map(each => {
+      note = if each.is_outdated { " (outdated)" } else { "" }
+      "{each.kind.name} {each.item.id}{each.item.version}{note}"
+    })
+    .join(", ")
 }
 
 test "overlapping fetches deliver each item once" {
@@ -48,7 +53,28 @@ test "an item that ties with one already delivered is delivered" {
 
 test "an edit is delivered as a change, whether or not it moves the timestamp" {
   first = poll(start(), [row("a", 5)])
-  expect shown(poll(first.marker, [row("a", each(4, 5, 6), version: 2)])) == "changed a2"
+  second = each(4, 5, 6)
+  expect shown(poll(first.marker, [row("a", second, version: 2)]))
+    == if second < 5 { "changed a2 (outdated)" } else { "changed a2" }
+}
+
+test "a version is outdated by the latest that's remembered of its own item" {
+  first = poll(start(), [row("a", 3), row("a", 7, version: 3), row("b", 2), row("c", 9)])
+  items: List<Row> = [row("a", 5, version: 2), row("b", 4, version: 2), row("a", 8, version: 4)]
+  expect shown(poll(first.marker, items)) == "changed b2, changed a2 (outdated), changed a4"
+}
+
+test "a future version outdates nothing until the clock reaches it, and hides none that does" {
+  first = poll(start(), [row("a", 5), row("a", 900, version: 2)], now: 10)
+  items: List<Row> = [row("a", 4, version: 3), row("a", 6, version: 4)]
+  expect shown(poll(first.marker, items, now: 899)) == "changed a3 (outdated), changed a4"
+  expect shown(poll(first.marker, items, now: 900))
+    == "changed a3 (outdated), changed a4 (outdated)"
+}
+
+test "a version that's re-dated in the same fetch outdates by the timestamp that it had before" {
+  first = poll(start(), [row("a", 3)])
+  expect shown(poll(first.marker, [row("a", 5, version: 2), row("a", 7)])) == "changed a2"
 }
 
 test "a stale copy doesn't bring an earlier version back" {

@@ -92,13 +92,14 @@ fn World.deliveries_from(self, items: [Row]) -> List<Delivery<Row>> {
   for row in items.filter(row => @is_due(row)) {
     is_known = @fetched.any((key, time) => key.0 == row.id and time >= @horizon)
     kind: Kind = if is_known { :changed } else { :new }
+    is_outdated = @fetched.any((key, time) => key.0 == row.id and row.time < time <= @now)
     place = deliveries.count(each => if each.item.time == row.time {
       @setup.order is not :newest_first
     } else {
       each.item.time < row.time
     })
 
-    deliveries.insert(place, Delivery { kind, item: row })
+    deliveries.insert(place, Delivery { kind, item: row, is_outdated })
   }
 
   deliveries
