@@ -1,7 +1,8 @@
 // Picks the unseen items out of repeated, overlapping fetches.
 //
 // Fetch the items whose timestamp is at or after `marker.fetch_from()`, pass them to `pick`, handle
-// what it delivers, and keep the marker that it returns for the next poll.
+// what it delivers, and keep the marker that it returns for the next poll. While that marker has a
+// `next_page()`, fetch that page instead.
 
 pub module
 
@@ -19,7 +20,7 @@ pub type Marker<Id: Key + Copy + Owned, Version: Key + Copy + Owned> {
   pub readonly horizon: Moment,
   // The versions that have been delivered, each with the latest timestamp that it was seen with.
   seen: Map<(Id, Version), Moment>,
-  // This is none when the next fetch starts from the horizon.
+  // This is none unless a run of full fetches is under way.
   sweep: Sweep?,
 }
   claim every _, time in @seen { time >= @horizon }, "remembers an item from before its horizon"
@@ -30,7 +31,28 @@ Marker is Equal
 
 // A run of full fetches, each of which starts where the last one was cut off. Starting each from
 // the horizon would get nowhere once the lookback period held more items than one fetch does.
-data Sweep { started_at: Moment, resume_at: Moment }
+data Sweep {
+  started_at: Moment,
+  resume_at: Moment,
+  // This is none until one of its fetches has a token.
+  paging: Paging?,
+}
+
+data Paging {
+  // The newest timestamp that any page has reached. The last page needn't hold it, and may be
+  // empty.
+  reached: Moment?,
+  next_page: NextPage?,
+}
+
+pub type Token = Text where not it.is_empty()
+
+// What to ask the source for, to go on with its pages.
+pub data NextPage {
+  token: Token,
+  // The point that the first page was asked from, for a source that wants the same query each time.
+  asked_from: Moment,
+}
 
 // How the source sorts items by timestamp before it applies its size limit. Items that tie are
 // delivered in the order that they were fetched, or in the reverse of that if it's `newest_first`.
@@ -41,9 +63,13 @@ pub data Fetch<Item: Owned> {
   items: List<Item>,
   // The time just before the request was sent.
   started_at: Moment,
-  // Whether a size limit may have cut it short, as in `items.size >= limit`.
+  // Whether a size limit may have cut it short, as in `items.size >= limit`. A source's last page
+  // is full only if the source may have cut its results off there.
   is_full: Bool,
   order: Order,
+  // The source's token for its next page. A fetch that has one counts as full. An empty one counts
+  // as none.
+  next_token: Text? = none,
 }
 
 // How much of what was asked for a fetch is sure to hold.
@@ -67,14 +93,15 @@ pub data Batch<Item: Owned, Id: Key + Copy + Owned, Version: Key + Copy + Owned>
   // The marker for the next poll.
   marker: Marker<Id, Version>,
   // How many items were left out for being older than the previous marker's horizon, where there's
-  // no telling whether they were delivered. It's 0 if the source returns only what was asked for.
+  // no telling whether they were delivered. It's 0 if nothing is from before `fetch_from()`.
   too_old: Int,
   // Whether items may have been cut off. If so, fetch again without waiting for the next poll.
   has_more: Bool,
 }
 
-// A full fetch held nothing unseen, and gave no later point to fetch from, so repeating it won't
-// help. The previous marker is still good: fetch from `at` again, with a larger limit.
+// A full fetch held nothing unseen, and gave neither a later point to fetch from nor a new token,
+// so repeating it won't help. The previous marker is still good: fetch from `at` again, with a
+// larger limit.
 pub data Stuck { at: Moment }
 
 Stuck is Shown {
@@ -86,14 +113,19 @@ Stuck is Shown {
 // The marker for a first poll, which wants the items whose timestamp is at or after `start`.
 pub fn Marker.new(start: Moment) -> Marker<Id, Version> {
   claim result.horizon == start and result.fetch_from() == start and result.seen.is_empty()
+  claim result.next_page() is none
 
   Marker { horizon: start, seen: Map(), sweep: none }
 }
 
-// The next fetch has to ask for the items whose timestamp is at or after this.
+// Unless there's a next page, a fetch has to ask for the items whose timestamp is at or after this.
 pub fn Marker.fetch_from(self) -> Moment { @sweep?.resume_at else @horizon }
 
-// Picks the versions that haven't been delivered out of a fetch from `marker.fetch_from()`.
+// The page to fetch next, if the last fetch left a token.
+pub fn Marker.next_page(self) -> NextPage? { @sweep?.paging?.next_page }
+
+// Picks the versions that haven't been delivered out of a fetch, which is `marker.next_page()` if
+// there's one, and otherwise from `marker.fetch_from()`.
 pub fn pick<Item: Copy + Owned, Id: Key + Copy + Owned, Version: Key + Copy + Owned>(
   fetch: Fetch<Item>,
   marker: Marker<Id, Version>,
@@ -275,8 +307,12 @@ pub fn pick<Item: Copy + Owned, Id: Key + Copy + Owned, Version: Key + Copy + Ow
   }
 
   times = fetch.items.map(timestamp)
-  covered = coverage(times, marker.fetch_from(), fetch.is_full, fetch.order)
-  if covered is :nothing and deliveries.is_empty() { fail Stuck { at: marker.fetch_from() } }
+  token = Token.of(fetch.next_token else "")
+  covered = coverage(times, marker.fetch_from(), fetch.is_full or token is not none, fetch.order)
+  is_new_token = token is not none and token != marker.next_page()?.token
+  if covered is :nothing and deliveries.is_empty() and not is_new_token {
+    fail Stuck { at: marker.fetch_from() }
+  }
 
   reached = marker.newest_reached(times, fetch.started_at)
   prove if reached is some(time) { fetch.has_reached(time, marker, timestamp) }
@@ -285,7 +321,7 @@ pub fn pick<Item: Copy + Owned, Id: Key + Copy + Owned, Version: Key + Copy + Ow
   }
 
   prove (covered is :nothing) == fetch.may_lack(marker.fetch_from(), timestamp)
-  next.advance(covered, reached, fetch.started_at, lookback)
+  next.advance(covered, reached, token, fetch.started_at, lookback)
   Batch {
     deliveries,
     marker: next,
@@ -544,6 +580,7 @@ fn Marker.advance(
   edit self,
   covered: Coverage,
   reached: Moment?,
+  token: Token?,
   fetch_started_at: Moment,
   lookback: Lookback,
 ) {
@@ -555,15 +592,42 @@ fn Marker.advance(
   // Late arrivals can land behind a sweep while it runs. Counting the lookback period from the
   // sweep's first fetch keeps them ahead of the horizon, where the next sweep finds them.
   started_at = min(fetch_started_at, @sweep?.started_at else fetch_started_at)
+  paging = @paging_after(token, reached)
+  var newest = reached
   match covered {
-    :everything => @sweep = none
-    :before(resume_at) => @sweep = Sweep { started_at, resume_at }
-    :nothing => return
+    :everything => {
+      if paging is some(pages) { newest = pages.reached }
+      @sweep = none
+    }
+    :before(resume_at) => @sweep = Sweep { started_at, resume_at, paging }
+    :nothing => {
+      if paging is not none {
+        @sweep = Sweep { started_at, resume_at: @fetch_from(), paging }
+      }
+
+      return
+    }
   }
 
-  horizon = max(@horizon, min(started_at, reached else return) - lookback)
+  horizon = max(@horizon, min(started_at, newest else return) - lookback)
   @horizon = horizon
   @seen.retain((_, time) => time >= horizon)
+}
+
+// What a sweep knows of its pages after one more fetch.
+fn Marker.paging_after(self, token: Token?, reached: Moment?) -> Paging? {
+  paging = @sweep?.paging
+  if paging is none and token is none { return none }
+
+  asked_from = @next_page()?.asked_from else @fetch_from()
+  Paging {
+    reached: if paging?.reached is some(before) {
+      max(before, reached else before)
+    } else {
+      reached
+    },
+    next_page: token.map(next => NextPage { token: next, asked_from }),
+  }
 }
 
 // The claims above are written in terms of these definitions.

@@ -30,6 +30,31 @@ fn poll_in(order: Order, marker: RowMarker, items: List<Row>, is_full: Bool = fa
   pick(fetch, marker, 1m, r => r.id, r => at(r.second), r => r.version)
 }
 
+// A page of a source with this order, with a minute's lookback. Its marker has to survive being
+// saved.
+fn page(
+  order: Order,
+  marker: RowMarker,
+  items: List<Row>,
+  next_token: Text? = none,
+  now: Int = 200,
+  is_full: Bool = false,
+  lookback: Lookback = 1m,
+) -> RowBatch {
+  fetch = Fetch { items, started_at: at(now), is_full, order, next_token }
+  batch = pick(fetch, marker, lookback, r => r.id, r => at(r.second), r => r.version)
+  expect json.decode<RowMarker>(json.encode(batch.marker)) == batch.marker
+  batch
+}
+
+// Describes what to fetch next, as in "more from 100, page A asked from 0" or "done from 130".
+fn next_step(batch: RowBatch) -> Text {
+  state = if batch.has_more { "more" } else { "done" }
+  note = batch.marker.next_page()
+    .map(next => ", page {next.token} asked from {next.asked_from.seconds()}")
+  "{state} from {batch.marker.fetch_from().seconds()}{note else ""}"
+}
+
 // Describes the deliveries, as in "new a2, changed a3, changed a1 (outdated)".
 fn shown(batch: RowBatch) -> Text {
   batch.deliveries
@@ -363,6 +388,127 @@ test "a full feed of the latest items is complete once it reaches back past the 
   expect poll(start(), [row("b", 30), row("c", 50), row("a", -1)], full: :newest_first).has_more
 }
 
+test "newest-first pages move the marker once they end, by the newest of them" {
+  first = page(:newest_first, start(), [row("d", 190), row("c", 170)], "A")
+  expect shown(first) == "new c1, new d1"
+  expect next_step(first) == "more from 0, page A asked from 0"
+
+  last = page(:newest_first, first.marker, [row("b", 150), row("a", 100)])
+  expect shown(last) == "new a1, new b1" and next_step(last) == "done from 130"
+}
+
+test "what arrives behind slow pages is found afterward, even if the last ones are empty" {
+  first = page(:unordered, start(), [row("a", 190)], "A")
+  expect shown(first) == "new a1"
+  second = page(:unordered, first.marker, [row("b", 390)], "B", now: 400)
+  expect shown(second) == "new b1"
+  third = page(:unordered, second.marker, [], "C", now: 410)
+  expect shown(third) == "" and next_step(third) == "more from 0, page C asked from 0"
+  last = page(:unordered, third.marker, [], now: 420)
+  expect shown(last) == "" and next_step(last) == "done from 140"
+
+  again = page(:unordered, last.marker, [row("b", 390), row("x", 145), row("a", 190)], now: 430)
+  expect shown(again) == "new x1" and next_step(again) == "done from 330"
+}
+
+test "a new token is progress, and the same one again is stuck" {
+  items: List<Row> = [row("b", 190), row("a", 180)]
+  first = page(:newest_first, start(), items, "A")
+  expect shown(first) == "new a1, new b1"
+  second = page(:newest_first, first.marker, items, "B")
+  expect shown(second) == "" and next_step(second) == "more from 0, page B asked from 0"
+  expect page(:newest_first, second.marker, items, "B") fails Stuck { at: at(0) }
+}
+
+test "the same token again isn't stuck if its page delivers something or moves the marker" {
+  first = page(:unordered, start(), [row("a", 100)], "A")
+  expect shown(page(:unordered, first.marker, [row("b", 90)], "A")) == "new b1"
+  expect next_step(page(:oldest_first, first.marker, [row("a", 100)], "A"))
+    == "more from 100, page A asked from 0"
+}
+
+test "a newest-first page that reaches back past the marker is the last, even with a token" {
+  first = page(:newest_first, Marker.new(at(100)), [row("c", 190), row("b", 150)], "A")
+  expect shown(first) == "new b1, new c1"
+  last = page(:newest_first, first.marker, [row("a", 120), row("z", 90)], each("A", "B"))
+  expect shown(last) == "new a1" and last.too_old == 1 and next_step(last) == "done from 130"
+}
+
+test "an older version on a later page is outdated unless it ties, and an empty token is none" {
+  first = page(:newest_first, start(), [row("a", 190, version: 2), row("b", 150, version: 2)], "A")
+  expect shown(first) == "new b2, new a2"
+  last = page(:newest_first, first.marker, [row("b", 150), row("a", 140)], "")
+  expect shown(last) == "changed a1 (outdated), changed b1" and next_step(last) == "done from 130"
+}
+
+test "a future version on an earlier page neither outdates an edit nor moves the horizon" {
+  first = page(:newest_first, start(), [row("f", 900), row("b", 120)], "A")
+  expect shown(first) == "new b1, new f1"
+  last = page(:newest_first, first.marker, [row("f", 110, version: 2)])
+  expect shown(last) == "changed f2" and next_step(last) == "done from 60"
+
+  // That goes by when its own page started, and not the last one.
+  expect next_step(page(:newest_first, first.marker, [], now: 1000)) == "done from 60"
+}
+
+test "a full page with no token leaves none, and its run goes on" {
+  first = page(:newest_first, start(), [row("b", 190)], "A")
+  expect shown(first) == "new b1"
+  second = page(:newest_first, first.marker, [row("a", 150)], is_full: true)
+  expect shown(second) == "new a1" and next_step(second) == "more from 0"
+  expect page(:newest_first, second.marker, [row("a", 150)], is_full: true) fails Stuck {
+    at: at(0),
+  }
+
+  last = page(:newest_first, second.marker, [row("c", 390), row("b", 190)], now: 400)
+  expect next_step(last) == "done from 140"
+}
+
+test "a full page with no token and nothing unseen is stuck" {
+  first = page(:unordered, start(), [row("a", 150)], "A")
+  expect page(
+    :unordered,
+    first.marker,
+    [row("a", 150)],
+    each(none, ""),
+    is_full: true,
+  ) fails Stuck { at: at(0) }
+}
+
+test "each page's order is judged alone" {
+  first = page(:oldest_first, start(), [row("b", 120), row("a", 110)], "A")
+  expect next_step(first) == "more from 0, page A asked from 0"
+  second = page(:oldest_first, first.marker, [row("c", 100)], "B")
+  expect next_step(second) == "more from 100, page B asked from 0"
+  expect second.marker.horizon == at(40)
+  expect next_step(page(:oldest_first, second.marker, [])) == "done from 60"
+}
+
+test "pages carry on a run of full fetches that's under way" {
+  first = page(:oldest_first, start(), [row("a", 190)], is_full: true)
+  second = page(:oldest_first, first.marker, [row("a", 190), row("b", 390)], "A", now: 400)
+  expect next_step(second) == "more from 390, page A asked from 190"
+  expect next_step(page(:oldest_first, second.marker, [], now: 410)) == "done from 140"
+}
+
+test "an empty fetch moves the horizon only at the end of a run that has had a token" {
+  token: Text? = each(none, "", "A")
+  first = page(:oldest_first, start(), [row("a", 100)], token, is_full: true)
+  last = page(:oldest_first, first.marker, [], lookback: 10s)
+  expect next_step(last) == if token == "A" { "done from 90" } else { "done from 40" }
+}
+
+test "pages that are all empty leave the marker as it was" {
+  order = each(Order.all)
+  expect page(order, page(order, start(), [], "A").marker, []).marker == start()
+}
+
+test "a token can be any text" (token: Text) {
+  batch = page(:unordered, start(), [], token)
+  expect batch.has_more == (token != "")
+  expect (batch.marker.next_page()?.token else "") == token
+}
+
 expect "{Stuck { at: at(5) }}"
   == "a full fetch from 1970-01-01T00:00:05.000Z made no progress, and needs a larger limit"
 
@@ -398,12 +544,27 @@ test "a marker that an earlier release saved among ties neither misses nor repea
   expect shown(poll_in(:newest_first, batch.marker, items)) == ""
 }
 
+const saved_between_pages = `{"horizon":"1970-01-01T00:00:00.000Z",`
+  + `"seen":[[["b",1],"1970-01-01T00:03:10.000Z"]],`
+  + `"sweep":{"started_at":"1970-01-01T00:03:20.000Z","resume_at":"1970-01-01T00:00:00.000Z",`
+  + `"paging":{"reached":"1970-01-01T00:03:10.000Z",`
+  + `"next_page":{"token":"A","asked_from":"1970-01-01T00:00:00.000Z"}}}}`
+
+test "a marker that's saved between pages carries on where it was" {
+  first = page(:newest_first, start(), [row("b", 190)], "A")
+  expect json.encode(first.marker) == saved_between_pages
+  restored = json.decode<RowMarker>(saved_between_pages)
+  expect restored.next_page() == NextPage { token: "A", asked_from: at(0) }
+  expect next_step(page(:newest_first, restored, [])) == "done from 130"
+}
+
 test "a saved marker that's incomplete or contradicts itself is refused" {
   damaged = each(
     "\{}",
     saved.replace("seen", "other"),
     saved.replace(`50.000Z"]`, `39.000Z"]`),
     saved.replace(`50.000Z"}`, `39.000Z"}`),
+    saved_between_pages.replace(`"A"`, `""`),
   )
 
   expect json.decode<RowMarker>(damaged) fails json.Error { .. }
