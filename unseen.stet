@@ -124,6 +124,12 @@ pub fn Marker.fetch_from(self) -> Moment { @sweep?.resume_at else @horizon }
 // The page to fetch next, if the last fetch left a token.
 pub fn Marker.next_page(self) -> NextPage? { @sweep?.paging?.next_page }
 
+// Gives up on the next page, as when its token has expired. Ask for a first page from
+// `fetch_from()`.
+pub fn Marker.drop_token(edit self) {
+  if edit @sweep is some(sweep) and edit sweep.paging is some(paging) { paging.next_page = none }
+}
+
 // Picks the versions that haven't been delivered out of a fetch, which is `marker.next_page()` if
 // there's one, and otherwise from `marker.fetch_from()`.
 pub fn pick<Item: Copy + Owned, Id: Key + Copy + Owned, Version: Key + Copy + Owned>(

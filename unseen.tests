@@ -47,6 +47,11 @@ fn page(
   batch
 }
 
+fn dropped(take marker: RowMarker) -> RowMarker {
+  marker.drop_token()
+  marker
+}
+
 // Describes what to fetch next, as in "more from 100, page A asked from 0" or "done from 130".
 fn next_step(batch: RowBatch) -> Text {
   state = if batch.has_more { "more" } else { "done" }
@@ -411,6 +416,28 @@ test "what arrives behind slow pages is found afterward, even if the last ones a
   expect shown(again) == "new x1" and next_step(again) == "done from 330"
 }
 
+test "oldest-first pages get through ties, and start again where they were if a token is dropped" {
+  first = page(:oldest_first, start(), [row("a", 100), row("b", 100)], "A")
+  expect shown(first) == "new a1, new b1" and first.marker.horizon == at(40)
+  expect next_step(first) == "more from 100, page A asked from 0"
+  second = page(:oldest_first, first.marker, [row("c", 100), row("d", 100)], "B")
+  expect shown(second) == "new c1, new d1"
+  expect next_step(second) == "more from 100, page B asked from 0"
+
+  third = page(:oldest_first, dropped(second.marker), [row("a", 100), row("b", 100)], "C")
+  expect shown(third) == "" and next_step(third) == "more from 100, page C asked from 100"
+  last = page(:oldest_first, third.marker, [row("c", 100), row("d", 100), row("e", 150)])
+  expect shown(last) == "new e1" and next_step(last) == "done from 90"
+}
+
+test "a run outlasts its token, which is new again once it's dropped" {
+  first = page(:newest_first, start(), [row("b", 190)], "A")
+  second = page(:newest_first, dropped(first.marker), [row("b", 190)], "A", now: 400)
+  expect next_step(second) == "more from 0, page A asked from 0"
+  last = page(:newest_first, dropped(second.marker), [row("c", 390), row("b", 190)], now: 410)
+  expect next_step(last) == "done from 140"
+}
+
 test "a new token is progress, and the same one again is stuck" {
   items: List<Row> = [row("b", 190), row("a", 180)]
   first = page(:newest_first, start(), items, "A")
@@ -556,6 +583,12 @@ test "a marker that's saved between pages carries on where it was" {
   restored = json.decode<RowMarker>(saved_between_pages)
   expect restored.next_page() == NextPage { token: "A", asked_from: at(0) }
   expect next_step(page(:newest_first, restored, [])) == "done from 130"
+}
+
+test "dropping a token changes nothing else" {
+  next_page = `,"next_page":{"token":"A","asked_from":"1970-01-01T00:00:00.000Z"}`
+  before = each(saved_between_pages, saved, saved_with_ties)
+  expect json.encode(dropped(json.decode<RowMarker>(before))) == before.replace(next_page, "")
 }
 
 test "a saved marker that's incomplete or contradicts itself is refused" {
