@@ -29,8 +29,8 @@ pub proof fn same_either_way(
   marker: Marker<Text, Int>,
   lookback: Lookback,
 ) {
-  require fetch.order is :oldest_first, not fetch.is_full
-  require mirror.order is :newest_first, not mirror.is_full
+  require fetch.order is :oldest_first, not fetch.counts_as_full()
+  require mirror.order is :newest_first, not mirror.counts_as_full()
   require mirror.items == fetch.items.reversed()
 
   claim poll(fetch, marker, lookback).deliveries.map(each => (each.kind, each.item))
@@ -154,7 +154,9 @@ pub fn never_missed(
   proved require last_two[0].allows_for(row, shown_at)
 
   // These hold all that the source has by then, and are cut down below to what's asked for.
-  proved require every round in last_two { not round.fetch.is_full and round.fetch.items.has(row) }
+  proved require every round in last_two {
+    not round.fetch.counts_as_full() and round.fetch.items.has(row)
+  }
 
   claim succeeds and result
 

@@ -127,6 +127,11 @@ pub fn Marker.next_page(self) -> NextPage? { @sweep?.paging?.next_page }
 // Gives up on the next page, as when its token has expired. Ask for a first page from
 // `fetch_from()`.
 pub fn Marker.drop_token(edit self) {
+  claim @next_page() is none
+  claim @horizon == old @horizon and identical(@seen, old @seen)
+  claim @fetch_from() == (old self).fetch_from() and @sweep?.started_at == (old @sweep)?.started_at
+  claim @is_paging() == (old self).is_paging() and @pages_reached() == (old self).pages_reached()
+
   if edit @sweep is some(sweep) and edit sweep.paging is some(paging) { paging.next_page = none }
 }
 
@@ -237,15 +242,18 @@ pub fn pick<Item: Copy + Owned, Id: Key + Copy + Owned, Version: Key + Copy + Ow
     }
   }
 
-  // It's stuck exactly when nothing is unseen, and even the first timestamp may have been cut off.
+  // It's stuck exactly when nothing is unseen, there's no new token, and even the first timestamp
+  // may have been cut off.
   spec has_unseen =
     fetch.items.any(item => marker.is_unseen((identity(item), version(item)), timestamp(item)))
-  claim fails == (not has_unseen and fetch.may_lack(marker.fetch_from(), timestamp))
+  spec has_new_token = fetch.has_token() and not marker.holds_token(fetch.next_token)
+  claim fails
+    == (not has_unseen and not has_new_token and fetch.may_lack(marker.fetch_from(), timestamp))
   claim if fails Stuck { at } { at == marker.fetch_from() }
 
   // A caller that's told to fetch again has always made progress.
   claim if succeeds and result.has_more {
-    result.deliveries.size > 0 or result.marker.fetch_from() > marker.fetch_from()
+    result.deliveries.size > 0 or result.marker.fetch_from() > marker.fetch_from() or has_new_token
   }
 
   // No timestamp, however far in the future, pulls the horizon into the lookback period.
@@ -254,18 +262,21 @@ pub fn pick<Item: Copy + Owned, Id: Key + Copy + Owned, Version: Key + Copy + Ow
   }
 
   // After a fetch that isn't full, the next one looks back to the horizon.
-  claim if not fetch.is_full {
+  claim if not fetch.counts_as_full() {
     succeeds and not result.has_more and result.marker.fetch_from() == result.marker.horizon
   }
 
-  // A fetch brings the horizon up to date. If it may lack its very first timestamp, the marker
-  // stays.
+  // A fetch brings the horizon up to date, and the last of a run's pages does so for them all. If
+  // it may lack its very first timestamp, the marker stays.
   claim if succeeds {
     if fetch.may_lack(marker.fetch_from(), timestamp) {
-      result.marker.horizon == marker.horizon and result.marker.sweep == marker.sweep
+      result.marker.horizon == marker.horizon
+        and result.marker.fetch_from() == marker.fetch_from()
+        and (result.marker.is_paging() or result.marker.sweep == marker.sweep)
     } else {
       every time: Moment {
-        if fetch.has_reached(time, marker, timestamp) {
+        if fetch.has_reached(time, marker, timestamp)
+            or (not result.has_more and marker.pages_reached() == time) {
           result.marker.horizon >= min(time, marker.sweep_start(fetch.started_at)) - lookback
         }
       }
@@ -275,7 +286,8 @@ pub fn pick<Item: Copy + Owned, Id: Key + Copy + Owned, Version: Key + Copy + Ow
   // The horizon goes no further than that, so it waits for a source that has stalled.
   claim if succeeds {
     result.marker.horizon == marker.horizon or any time: Moment {
-      fetch.has_reached(time, marker, timestamp)
+      (fetch.has_reached(time, marker, timestamp)
+          or (not result.has_more and marker.pages_reached() == time))
         and result.marker.horizon == min(time, marker.sweep_start(fetch.started_at)) - lookback
     }
   }
@@ -288,6 +300,40 @@ pub fn pick<Item: Copy + Owned, Id: Key + Copy + Owned, Version: Key + Copy + Ow
     } else {
       result.marker.sweep is none and result.marker.fetch_from() == result.marker.horizon
     }
+  }
+
+  // While there's more, the marker holds the fetch's token, and where the first page was asked
+  // from.
+  claim if succeeds {
+    if result.has_more and fetch.has_token() {
+      result.marker.holds_token(fetch.next_token)
+        and result.marker.next_page()?.asked_from
+          == (marker.next_page()?.asked_from else marker.fetch_from())
+    } else {
+      result.marker.next_page() is none
+    }
+  }
+
+  // Only a token makes a run one of pages, which it then is until there's no more.
+  claim if succeeds {
+    result.marker.is_paging() == (result.has_more and (fetch.has_token() or marker.is_paging()))
+  }
+
+  // Such a run keeps its start, and the newest timestamp that any of its pages has reached.
+  claim if succeeds and result.marker.is_paging() {
+    result.marker.sweep?.started_at == marker.sweep_start(fetch.started_at)
+  }
+
+  claim if succeeds and result.marker.is_paging() {
+    every time: Moment {
+      if fetch.has_reached(time, marker, timestamp) or marker.pages_reached() == time {
+        result.marker.pages_reached() is some(newest) and newest >= time
+      }
+    }
+  }
+
+  claim if succeeds and result.marker.pages_reached() is some(time) {
+    fetch.has_reached(time, marker, timestamp) or marker.pages_reached() == time
   }
 
   var next = copy marker
@@ -533,6 +579,20 @@ fn Marker.known_items(self, now: Moment) -> Map<Id, Moment> {
   var known = Map<Id, Moment>()
   known.reserve(@seen.size)
   for key, time in @seen {
+    invariant every id: Id {
+      known.has(id) == any done, _ in @seen { done.0 == id and not _rest.has(done) }
+    }
+
+    invariant every id, latest in known {
+      latest == @horizon or any done, other in @seen { done.0 == id and other == latest <= now }
+    }
+
+    invariant every done, other in @seen {
+      if other <= now and not _rest.has(done) {
+        known.get(done.0) is some(latest) and latest >= other
+      }
+    }
+
     edit latest = known.get_or_insert(key.0, @horizon)
     if time <= now { latest = max(latest, time) }
   }
@@ -638,11 +698,14 @@ fn Marker.paging_after(self, token: Token?, reached: Moment?) -> Paging? {
 
 // The claims above are written in terms of these definitions.
 
+pub spec fn Fetch.has_token(self) -> Bool { @next_token is some(token) and token.size > 0 }
+pub spec fn Fetch.counts_as_full(self) -> Bool { @is_full or @has_token() }
+
 // Whether a size limit may have cut off an item with this timestamp. That's so if the item could
 // have come after all those that were fetched, or if they aren't in the order that was promised.
 pub spec fn Fetch.may_lack(self, time: Moment, timestamp: pure fn(Item) -> Moment) -> Bool {
   times = @items.map(timestamp)
-  @is_full and match @order {
+  @counts_as_full() and match @order {
     :oldest_first => times.all(fetched => fetched <= time) or not times.is_sorted()
     :newest_first => times.all(fetched => fetched >= time) or not times.reversed().is_sorted()
     :unordered => true
@@ -685,6 +748,16 @@ pub spec fn Marker.sweep_start(self, fetch_started_at: Moment) -> Moment {
     fetch_started_at
   }
 }
+
+pub spec fn Marker.holds_token(self, token: Text?) -> Bool {
+  @next_page() is some(page) and token is some(text) and page.token == text
+}
+
+// Whether a run of full fetches is under way that has had a token.
+pub spec fn Marker.is_paging(self) -> Bool { @sweep?.paging is not none }
+
+// The newest timestamp that the pages of that run have reached so far.
+pub spec fn Marker.pages_reached(self) -> Moment? { @sweep?.paging?.reached }
 
 // The timestamp by which a version is remembered, if it is.
 pub spec fn Marker.remembered(self, key: (Id, Version)) -> Moment? { @seen.get(key) }
