@@ -5,8 +5,8 @@ import ./unseen { Batch, Fetch, Lookback, Marker, Stuck }
 
 pub data Row { id: Text, version: Int, time: Moment, body: Text }
 
-// The lookback may be different each time.
-pub data Round { fetch: Fetch<Row>, lookback: Lookback }
+// The lookback may be different each time, and the job may drop its token before any fetch.
+pub data Round { fetch: Fetch<Row>, lookback: Lookback, drops_token: Bool }
 
 fn poll(fetch: Fetch<Row>, marker: Marker<Text, Int>, lookback: Lookback) -> Batch<Row, Text, Int>
     fails Stuck {
@@ -21,8 +21,7 @@ pub proof fn reads_back(marker: Marker<Text, Int>) {
 }
 
 // A fetch that isn't full gives the same deliveries, in the same order and of the same kinds,
-// whether it's passed oldest first, or backwards as newest first. Which of them are outdated also
-// depends on when it started.
+// whether it's passed oldest first, or backwards as newest first.
 pub proof fn same_either_way(
   fetch: Fetch<Row>,
   mirror: Fetch<Row>,
@@ -31,14 +30,9 @@ pub proof fn same_either_way(
 ) {
   require fetch.order is :oldest_first, not fetch.counts_as_full()
   require mirror.order is :newest_first, not mirror.counts_as_full()
-  require mirror.items == fetch.items.reversed()
+  require mirror.items == fetch.items.reversed(), mirror.started_at == fetch.started_at
 
-  claim poll(fetch, marker, lookback).deliveries.map(each => (each.kind, each.item))
-    == poll(mirror, marker, lookback).deliveries.map(each => (each.kind, each.item))
-
-  claim if fetch.started_at == mirror.started_at {
-    poll(fetch, marker, lookback).deliveries == poll(mirror, marker, lookback).deliveries
-  }
+  claim poll(fetch, marker, lookback).deliveries == poll(mirror, marker, lookback).deliveries
 }
 
 // Whatever the source returns, a version is delivered at most once, unless its timestamp moves.
@@ -56,6 +50,7 @@ pub fn never_repeated(row: Row, start: Marker<Text, Int>, rounds: [Round]) -> In
   for round in rounds {
     invariant times_delivered == 0 or (times_delivered == 1 and marker.rules_out(key, row.time))
 
+    if round.drops_token { marker.drop_token() }
     batch = poll(round.fetch, marker, round.lookback) catch _ { continue }
     copies = batch.deliveries.count(each => each.item.is_same_version(row))
 
@@ -87,6 +82,7 @@ pub fn repeated_only_once_forgotten(row: Row, start: Moment, rounds: [Round]) ->
       }
     }
 
+    if round.drops_token { marker.drop_token() }
     batch = poll(round.fetch, marker, round.lookback) catch _ { continue }
     is_due = row.is_among(round.fetch.items, since: marker.horizon)
       and not row.is_among(fetched, since: marker.horizon)
@@ -119,6 +115,7 @@ pub fn stays_small(row: Row, start: Moment, rounds: [Round]) -> ProofOnly<Bool> 
     invariant if marker.remembered(key) is some(time) { row.is_among(fetched, since: time) }
     invariant every now: Moment { marker.sweep_start(now) >= min(now, run_started_at else now) }
 
+    if round.drops_token { marker.drop_token() }
     fetch = round.fetch
     batch = poll(fetch, marker, round.lookback) catch _ { continue }
     fetched.extend(fetch.items)
@@ -160,11 +157,13 @@ pub fn never_missed(
 
   claim succeeds and result
 
-  var marker = Marker<Text, Int>.new(start)
+  var marker = Marker<Text, Int>.new(start), asked_at = start
   for round in rounds {
-    invariant will_find(marker, row, shown_at)
+    invariant will_find(marker, row, shown_at) and is_within_run(marker, asked_at)
 
-    if not is_honest(round.fetch, marker.fetch_from(), row, shown_at) { continue }
+    if round.drops_token { marker.drop_token() }
+    if marker.next_page() is none { asked_at = round.fetch.started_at }
+    if not is_honest(round.fetch, marker, asked_at, row, shown_at) { continue }
     batch = poll(round.fetch, marker, round.lookback) catch _ { continue }
     if batch.deliveries.any(each => each.item.is_same_version(row)) { return true }
     marker = batch.marker
@@ -198,14 +197,18 @@ pub fn never_missed_while_there(
 
   claim result
 
-  var marker = Marker<Text, Int>.new(start), has_caught_up = false
+  var marker = Marker<Text, Int>.new(start), asked_at = start, has_caught_up = false
   for round in rounds {
-    invariant will_find(marker, row, shown_at)
+    invariant will_find(marker, row, shown_at) and is_within_run(marker, asked_at)
     invariant if has_caught_up { marker.fetch_from() <= row.time }
+    invariant if has_caught_up and marker.next_page() is not none { asked_at > shown_at }
+
+    fetch = round.fetch
+    if round.drops_token { marker.drop_token() }
+    if marker.next_page() is none { asked_at = fetch.started_at }
 
     // The row has left the source, so nothing more is promised.
-    fetch = round.fetch
-    if not is_honest(fetch, marker.fetch_from(), row, shown_at) { return true }
+    if not is_honest(fetch, marker, asked_at, row, shown_at) { return true }
 
     batch = poll(fetch, marker, round.lookback) catch _ {
       if fetch.items.has(row) { return false }
@@ -258,6 +261,9 @@ pub fn waits_for_a_stalled_source(
       }
     }
 
+    invariant if marker.pages_reached() is some(time) { time - row.time <= shortest }
+
+    if round.drops_token { marker.drop_token() }
     batch = poll(round.fetch, marker, round.lookback) catch _ {
       if round.fetch.items.has(row) { return false }
       continue
@@ -266,6 +272,10 @@ pub fn waits_for_a_stalled_source(
     if batch.deliveries.any(each => each.item.is_same_version(row)) { return true }
     if round.fetch.items.has(row) { return false }
     if not batch.has_more and batch.marker.fetch_from() > row.time { return false }
+    prove every time: Moment {
+      if round.fetch.has_reached(time, marker, other => other.time) { time - row.time <= shortest }
+    }
+
     marker = batch.marker
   }
 
@@ -278,9 +288,18 @@ fn Round.allows_for(self, row: Row, shown_at: Moment) -> Bool {
   min(@fetch.started_at, shown_at) - row.time <= @lookback
 }
 
-// All that's assumed of a source that has a row. It leaves the row out only if it wasn't asked for,
-// may not have shown up yet, or would have come after the size limit.
-fn is_honest(fetch: Fetch<Row>, from: Moment, row: Row, shown_at: Moment) -> Bool {
+// All that's assumed of a source that has a row, and hasn't returned it yet. It leaves the row out
+// only if it wasn't asked for, may not have shown up by `asked_at`, when the first page was asked
+// for, or would have come after the size limit or on a later page.
+fn is_honest(
+  fetch: Fetch<Row>,
+  marker: Marker<Text, Int>,
+  asked_at: Moment,
+  row: Row,
+  shown_at: Moment,
+) -> Bool {
+  from = marker.next_page()?.asked_from else marker.fetch_from()
+  is_cut_short = fetch.is_full or (fetch.next_token is some(token) and token.size > 0)
   may_come_last = match fetch.order {
     :oldest_first => fetch.items.all(other => other.time <= row.time)
     :newest_first => fetch.items.all(other => other.time >= row.time)
@@ -289,8 +308,19 @@ fn is_honest(fetch: Fetch<Row>, from: Moment, row: Row, shown_at: Moment) -> Boo
 
   fetch.items.has(row)
     or row.time < from
-    or fetch.started_at <= shown_at
-    or (fetch.is_full and may_come_last)
+    or asked_at <= shown_at
+    or (is_cut_short and may_come_last)
+}
+
+// The first page was asked for during the current run, and from no later than the marker has
+// reached.
+spec fn is_within_run(marker: Marker<Text, Int>, asked_at: Moment) -> Bool {
+  if marker.next_page() is some(page) {
+    page.asked_from <= marker.fetch_from()
+      and every now: Moment { marker.sweep_start(now) <= asked_at }
+  } else {
+    true
+  }
 }
 
 // The row is unseen, and either the next fetch asks for it, or it's behind a sweep that began
