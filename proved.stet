@@ -282,6 +282,50 @@ pub fn waits_for_a_stalled_source(
   true
 }
 
+// If each page has a new token, until a last that isn't full, the job is never stuck and catches
+// up, whatever the pages hold. The horizon is then within a lookback of any row that a page held
+// and that wasn't in the future, or of when the run began if that's earlier.
+pub fn catches_up(
+  row: Row,
+  start: Marker<Text, Int>,
+  began: Moment,
+  lookback: Lookback,
+  pages: [Fetch<Row>],
+) -> Bool fails Stuck {
+  proved require pages.size > 0 and not pages[pages.size - 1].counts_as_full()
+  proved require not start.holds_token(pages[0].next_token)
+  proved require every at in 0..pages.size - 1 {
+    pages[at].has_token() and pages[at].next_token != pages[at + 1].next_token
+  }
+
+  proved require start.sweep_start(began) == began
+    and every page in pages { page.started_at >= began }
+
+  claim succeeds and result
+
+  var marker = copy start, has_held_row = false
+  for at, page in pages {
+    invariant at < pages.size and not marker.holds_token(pages[at].next_token)
+    invariant marker.sweep_start(began) == began
+    invariant if has_held_row { marker.pages_reached() is some(time) and time >= row.time }
+
+    batch = poll(page, marker, lookback)
+    if page.items.has(row) and row.time <= page.started_at {
+      prove page.has_reached(row.time, marker, other => other.time)
+      has_held_row = true
+    }
+
+    marker = batch.marker
+    if not batch.has_more {
+      return marker.next_page() is none
+        and marker.fetch_from() == marker.horizon
+        and (not has_held_row or marker.horizon >= min(row.time, began) - lookback)
+    }
+  }
+
+  false
+}
+
 // Whether the lookback is long enough for how late the row is, or has been so far. So a poll from
 // before the row's timestamp may have any lookback.
 fn Round.allows_for(self, row: Row, shown_at: Moment) -> Bool {
