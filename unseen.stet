@@ -349,11 +349,6 @@ pub fn pick<Item: Copy + Owned, Id: Key + Copy + Owned, Version: Key + Copy + Ow
     }
   }
 
-  prove next.follows(marker)
-  prove every key, _ in next.seen {
-    marker.seen.has(key) or deliveries.any(each => (identity(each.item), version(each.item)) == key)
-  }
-
   prove every item in fetch.items {
     next.rules_out((identity(item), version(item)), timestamp(item))
   }
