@@ -271,11 +271,14 @@ pub fn waits_for_a_stalled_source(
 
     if batch.deliveries.any(each => each.item.is_same_version(row)) { return true }
     if round.fetch.items.has(row) { return false }
-    if not batch.has_more and batch.marker.fetch_from() > row.time { return false }
+
+    // Nothing that the horizon can go by is more than a lookback after the row.
     prove every time: Moment {
       if round.fetch.has_reached(time, marker, other => other.time) { time - row.time <= shortest }
     }
 
+    prove batch.marker.horizon <= row.time
+    if not batch.has_more and batch.marker.fetch_from() > row.time { return false }
     marker = batch.marker
   }
 
