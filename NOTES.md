@@ -1,10 +1,10 @@
 # Notes
 
 ## Open questions
-- A job that passes no tokens should need no edit, but `Fetch` and `Delivery` each gain a field. Both
-  have defaults, so code that builds or reads them is unaffected. A pattern that lists every field,
-  such as `Delivery { kind, item }`, has to add `..`, and Stet has no way to add a field that avoids
-  that. Is that acceptable?
+- A version that a cap leaves out isn't seen, so I take it that the fetch doesn't count for that
+  version in rule 2, just as a stuck one doesn't. It matters only if the source then dates the version
+  earlier, and later again once it's been delivered and forgotten: it's then repeated. To avoid that,
+  the marker would have to list the whole backlog. Is that acceptable?
 
 ## Rules that must always hold
 1. I never miss a version that shows up within the lookback period of its timestamp, as long as the
@@ -12,7 +12,7 @@
    version's timestamp until it's delivered.
 2. I never get the same version of an item twice, unless it's fetched with a later timestamp after
    the horizon has passed every one that it was fetched with before. When the source re-dated it
-   makes no difference, and a fetch that's stuck doesn't count.
+   makes no difference. A fetch that's stuck doesn't count, nor one whose cap left that version out.
 3. The marker never passes a timestamp whose items may have been cut off.
 4. If a full fetch gets me nowhere, I'm told that I'm stuck, and I'm never told so otherwise. A token
    that differs from the one that my marker holds gets me somewhere, even on an empty page.
@@ -30,7 +30,11 @@
 10. If each page has a new token, until a last that isn't full, I'm never stuck and I catch up, in any
     order and however many items tie.
 11. If I pass no tokens, my job needs no edit, keeps its saved marker, and gets the same answers as
-    before there were tokens, apart from being told what is outdated.
+    before there were tokens, apart from being told what is outdated. A pattern that lists every field
+    of a record may need `..` when a field is added.
+12. A batch never holds more deliveries than its cap.
+13. With no cap, or one that leaves nothing out, I get the same answer and marker as before there were
+    caps. If I give no cap, my job needs no edit.
 
 ## Other rules
 - The caller says when each fetch started, and the lookback period is measured back from the newest
@@ -61,3 +65,9 @@
   Earlier fetches of the run moved the horizon when they came, and aren't counted again at its end.
 - A page that's stuck leaves the marker as it was, so it still holds its token, even if that page had
   none.
+- A fetch whose cap leaves deliveries out has to be made again, so it neither begins nor ends a run,
+  and isn't yet one of its pages. The marker keeps the token that it held, if any, and not the fetch's.
+- Such a fetch moves the horizon like any other, but to no later than one lookback before its last
+  delivery. The point to fetch from moves only if the horizon passes it.
+- What a cap left out is judged by the marker of the batch that delivers it. So it's new if its item
+  has been forgotten by then, and outdated if another version has been re-dated past it.
