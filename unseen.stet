@@ -14,6 +14,9 @@ must only panic explicitly
 // delivered.
 pub type Lookback = Duration where it >= 0s
 
+// The most deliveries that a batch may hold.
+pub type Cap = Int where it >= 1
+
 // What one poll has to tell the next.
 pub type Marker<Id: Key + Copy + Owned, Version: Key + Copy + Owned> {
   // The start of the lookback period. Nothing older is remembered or delivered.
@@ -95,7 +98,8 @@ pub data Batch<Item: Owned, Id: Key + Copy + Owned, Version: Key + Copy + Owned>
   // How many items were left out for being older than the previous marker's horizon, where there's
   // no telling whether they were delivered. It's 0 if nothing is from before `fetch_from()`.
   too_old: Int,
-  // Whether items may have been cut off. If so, fetch again without waiting for the next poll.
+  // Whether items may have been cut off, or the cap left some out. If so, fetch again without
+  // waiting for the next poll.
   has_more: Bool,
 }
 
@@ -136,7 +140,8 @@ pub fn Marker.drop_token(edit self) {
 }
 
 // Picks the versions that haven't been delivered out of a fetch, which is `marker.next_page()` if
-// there's one, and otherwise from `marker.fetch_from()`.
+// there's one, and otherwise from `marker.fetch_from()`. With a `cap`, only the first that many are
+// delivered, and the rest stay unseen.
 pub fn pick<Item: Copy + Owned, Id: Key + Copy + Owned, Version: Key + Copy + Owned>(
   fetch: Fetch<Item>,
   marker: Marker<Id, Version>,
@@ -144,6 +149,7 @@ pub fn pick<Item: Copy + Owned, Id: Key + Copy + Owned, Version: Key + Copy + Ow
   identity: pure fn(Item) -> Id,
   timestamp: pure fn(Item) -> Moment,
   version: pure fn(Item) -> Version,
+  cap: Cap? = none,
 ) -> Batch<Item, Id, Version> fails Stuck {
   // Each unseen version is delivered once, and nothing else is.
   claim if succeeds {
@@ -338,7 +344,7 @@ pub fn pick<Item: Copy + Owned, Id: Key + Copy + Owned, Version: Key + Copy + Ow
 
   var next = copy marker
   items = fetch.in_delivery_order(timestamp)
-  deliveries = next.deliver(items, fetch.started_at, identity, timestamp, version)
+  var deliveries = next.deliver(items, fetch.started_at, identity, timestamp, version)
   prove every index, each in deliveries {
     any place, item in fetch.items {
       identical(each.item, item) and every other_place, other in fetch.items {
@@ -368,13 +374,22 @@ pub fn pick<Item: Copy + Owned, Id: Key + Copy + Owned, Version: Key + Copy + Ow
   }
 
   prove (covered is :nothing) == fetch.may_lack(marker.fetch_from(), timestamp)
-  next.advance(covered, reached, token, fetch.started_at, lookback)
-  Batch {
-    deliveries,
-    marker: next,
-    too_old: times.count(time => time < marker.horizon),
-    has_more: covered is not :everything,
+  var has_more = covered is not :everything
+  if cap is some(most) and deliveries.size > most {
+    next.take_back(deliveries.split_off(most), identity, version)
+    has_more = true
+
+    // The rest have to be fetched again, so the marker keeps its run and its token. The horizon
+    // still follows the deliveries, or the marker would come to hold the whole backlog.
+    if covered is not :nothing and reached is some(newest) {
+      done = min(newest, timestamp(deliveries[most - 1].item))
+      next.move_horizon(min(done, marker.sweep?.started_at else done) - lookback)
+    }
+  } else {
+    next.advance(covered, reached, token, fetch.started_at, lookback)
   }
+
+  Batch { deliveries, marker: next, too_old: times.count(time => time < marker.horizon), has_more }
 }
 
 // The items, oldest first. A source that's newest first is taken to list its ties that way too.
@@ -561,6 +576,18 @@ fn Marker.deliver<Id: Key + Copy + Owned, Version: Key + Copy + Owned, Item: Cop
   deliveries
 }
 
+// Makes the versions of these deliveries unseen again.
+fn Marker.take_back<Id: Key + Copy + Owned, Version: Key + Copy + Owned, Item: Owned>(
+  edit self,
+  deliveries: [Delivery<Item>],
+  identity: pure fn(Item) -> Id,
+  version: pure fn(Item) -> Version,
+) {
+  for each in deliveries {
+    _ = @seen.swap_remove((identity(each.item), version(each.item)))
+  }
+}
+
 // Each item that's remembered, with the timestamp before which a version of it is outdated. A
 // version in the future outdates nothing, or a wrong date would outdate every edit that follows it.
 fn Marker.known_items(self, now: Moment) -> Map<Id, Moment> {
@@ -670,9 +697,15 @@ fn Marker.advance(
     }
   }
 
-  horizon = max(@horizon, min(started_at, newest else return) - lookback)
+  @move_horizon(min(started_at, newest else return) - lookback)
+}
+
+// Moves the horizon, though never back. What's behind it is forgotten, and no longer asked for.
+fn Marker.move_horizon(edit self, to: Moment) {
+  horizon = max(@horizon, to)
   @horizon = horizon
   @seen.retain((_, time) => time >= horizon)
+  if edit @sweep is some(sweep) { sweep.resume_at = max(sweep.resume_at, horizon) }
 }
 
 // What a sweep knows of its pages after one more fetch.

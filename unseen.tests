@@ -40,9 +40,10 @@ fn page(
   now: Int = 200,
   is_full: Bool = false,
   lookback: Lookback = 1m,
+  cap: Cap? = none,
 ) -> RowBatch {
   fetch = Fetch { items, started_at: at(now), is_full, order, next_token }
-  batch = pick(fetch, marker, lookback, r => r.id, r => at(r.second), r => r.version)
+  batch = pick(fetch, marker, lookback, r => r.id, r => at(r.second), r => r.version, cap)
   expect json.decode<RowMarker>(json.encode(batch.marker)) == batch.marker
   batch
 }
@@ -534,6 +535,141 @@ test "a token can be any text" (token: Text) {
   batch = page(:unordered, start(), [], token)
   expect batch.has_more == (token != "")
   expect (batch.marker.next_page()?.token else "") == token
+}
+
+test "a cap leaves the later deliveries for the next batch" {
+  items: List<Row> = [row("a", 150), row("b", 160), row("c", 170)]
+  first = page(:oldest_first, start(), items, cap: 2)
+  expect shown(first) == "new a1, new b1" and next_step(first) == "more from 100"
+
+  restored = json.decode<RowMarker>(json.encode(first.marker))
+  last = page(:oldest_first, restored, items, cap: 2)
+  expect shown(last) == "new c1" and next_step(last) == "done from 110"
+}
+
+test "a batch that just fills its cap has no more" {
+  batch = page(:oldest_first, start(), [row("a", 150), row("b", 160), row("c", 170)], cap: 3)
+  expect shown(batch) == "new a1, new b1, new c1" and next_step(batch) == "done from 110"
+}
+
+test "a cap may fall among ties" {
+  items: List<Row> = [row("a", 150, version: 2), row("a", 150)]
+  first = page(:newest_first, start(), items, cap: 1)
+  expect shown(first) == "new a1" and first.has_more
+  last = page(:newest_first, first.marker, items, cap: 1)
+  expect shown(last) == "changed a2" and next_step(last) == "done from 90"
+}
+
+test "what's seen, listed again or too old doesn't count toward a cap" {
+  first = page(:oldest_first, Marker.new(at(100)), [row("a", 150)])
+  expect shown(first) == "new a1"
+  items: List<Row> = [row("z", 90), row("a", 150), row("b", 155), row("b", 155), row("c", 158)]
+  last = page(:oldest_first, first.marker, items, cap: 2)
+  expect shown(last) == "new b1, new c1" and last.too_old == 1
+  expect next_step(last) == "done from 100"
+}
+
+test "an outdated delivery counts toward a cap, which the marker doesn't keep" {
+  first = page(:oldest_first, start(), [row("a", 190, version: 2)])
+  expect shown(first) == "new a2"
+  items: List<Row> = [row("a", 150), row("b", 160), row("a", 190, version: 2)]
+  second = page(:oldest_first, first.marker, items, cap: 1)
+  expect shown(second) == "changed a1 (outdated)" and second.has_more
+  last = page(:oldest_first, second.marker, items)
+  expect shown(last) == "new b1" and next_step(last) == "done from 130"
+}
+
+test "a page that fits its cap leaves its token" {
+  batch = page(:newest_first, start(), [row("b", 190), row("a", 180)], "A", cap: each(2, 5))
+  expect shown(batch) == "new a1, new b1"
+  expect next_step(batch) == "more from 0, page A asked from 0"
+}
+
+test "a cap of less than 1 is refused" {
+  sim.allow_panics(1)
+  cap: Int? = each(0, -1)
+
+  // This doesn't go through `page`, whose own parameter would refuse it first.
+  fetch = Fetch { items: List<Row>(), started_at: at(200), is_full: false, order: :oldest_first }
+  expect tasks.isolated(
+    () => pick(fetch, start(), 1m, r => r.id, r => at(r.second), r => r.version, cap).too_old
+  ) fails tasks.StopReport { reason: :panic, .. }
+}
+
+test "a capped batch counts all of its fetch that's too old" {
+  items: List<Row> = [row("y", -1), row("a", 150), row("b", 160), row("z", -2)]
+  expect page(:unordered, start(), items, cap: 1).too_old == 2
+}
+
+test "a page is asked for again until its cap leaves nothing out, even the last" {
+  newer: List<Row> = [row("d", 190), row("c", 180)]
+  first = page(:newest_first, start(), newer, "A", cap: 1)
+  expect shown(first) == "new c1" and next_step(first) == "more from 0"
+  second = page(:newest_first, first.marker, newer, "A", cap: 1)
+  expect shown(second) == "new d1" and next_step(second) == "more from 0, page A asked from 0"
+
+  older: List<Row> = [row("b", 100), row("a", 90)]
+  third = page(:newest_first, second.marker, older, cap: 1)
+  expect shown(third) == "new a1" and next_step(third) == "more from 30, page A asked from 0"
+  last = page(:newest_first, third.marker, older, cap: 1)
+  expect shown(last) == "new b1" and next_step(last) == "done from 130"
+}
+
+test "a full fetch doesn't resume past what its cap left out" {
+  items: List<Row> = [row("a", 70), row("b", 80), row("c", 190)]
+  first = page(:oldest_first, start(), items, is_full: true, cap: 1)
+  expect shown(first) == "new a1" and next_step(first) == "more from 10"
+  second = page(:oldest_first, first.marker, items, is_full: true, cap: 2)
+  expect shown(second) == "new b1, new c1" and next_step(second) == "more from 190"
+}
+
+test "a cap that falls in the future hides no late arrival" {
+  items: List<Row> = [row("a", 100), row("y", 9000), row("z", 9001)]
+  first = page(:oldest_first, start(), items, cap: 2)
+  expect shown(first) == "new a1, new y1" and next_step(first) == "more from 40"
+  expect shown(page(:oldest_first, first.marker, [row("b", 50)] + items, cap: 1)) == "new b1"
+}
+
+test "a version that's re-dated beyond a cap isn't repeated" {
+  first = page(:oldest_first, start(), [row("a", 10)])
+  items: List<Row> = [row("b", 100), row("c", 110), row("a", 190)]
+  second = page(:oldest_first, first.marker, items, cap: 1)
+  expect shown(second) == "new b1" and next_step(second) == "more from 40"
+  expect shown(page(:oldest_first, second.marker, items)) == "new c1"
+}
+
+test "a timestamp isn't remembered for a version that a cap left out" {
+  first = page(:oldest_first, start(), [row("a", 50), row("b", 190)], cap: 1)
+  second = page(:oldest_first, first.marker, [row("b", 60), row("c", 180)])
+  expect shown(second) == "new b1, new c1"
+  expect shown(page(:oldest_first, second.marker, [row("b", 190)])) == "new b1"
+}
+
+test "what a cap left out is judged by the marker that it's delivered with" {
+  spread: List<Row> = [row("a", 10), row("b", 100), row("a", 110, version: 2)]
+  forgot = page(:oldest_first, start(), spread, cap: 2).marker
+  expect shown(page(:oldest_first, forgot, spread)) == "new a2"
+
+  redated: List<Row> = [row("a", 100), row("a", 110, version: 2), row("a", 120)]
+  remembers = page(:oldest_first, start(), redated, cap: 1).marker
+  expect shown(page(:oldest_first, remembers, redated)) == "changed a2 (outdated)"
+}
+
+test "four hours at 30 items a minute come 500 at a time, with a marker that stays small" {
+  order = each(Order.all)
+  log = List.filled_by(7230, index => row("{index}", index * 2))
+  var marker = start(), delivered = List<Row>()
+  for number in 1..=15 {
+    var items = log.filter(r => at(r.second) >= marker.fetch_from())
+    if order is not :oldest_first { items.reverse() }
+    batch = page(order, marker, items, now: 14_460, cap: 500)
+    expect batch.deliveries.size == if number < 15 { 500 } else { 230 }
+    expect batch.has_more == (number < 15) and batch.marker.seen.size == 31
+    delivered.extend(batch.deliveries.map(each => each.item))
+    marker = batch.marker
+  }
+
+  expect delivered == log
 }
 
 expect "{Stuck { at: at(5) }}"
