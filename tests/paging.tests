@@ -18,6 +18,9 @@ type World {
   setup: Setup,
   rng: random.Rng,
   now: Moment = Moment.from_seconds(100),
+  // Whether the job gives some of its pages a cap.
+  uses_caps: Bool = false,
+  capped_batches: Int = 0,
   log: List<Row> = [],
   // For each token that the source has given out, the last row before its page.
   cursors: Map<Text, Row?> = Map(),
@@ -92,24 +95,46 @@ fn World.deliveries_from(self, items: [Row]) -> List<Delivery<Row>> {
 
 // Returns whether there's more.
 fn World.pass(edit self, fetch: Fetch<Row>) -> Bool {
-  expected = @deliveries_from(fetch.items)
+  cap: Int? = if @uses_caps and @rng.below(4) > 0 { 1 + @rng.below(2) } else { none }
+  due = @deliveries_from(fetch.items)
+  expected = due.first_items(cap else due.size)
+  is_capped = expected.size < due.size
   is_last = (not fetch.is_full and fetch.next_token is none)
     or (fetch.order is :newest_first and fetch.items.any(row => row.time < @from))
   can_move = fetch.order is :oldest_first and fetch.items.any(row => row.time > @from)
   has_new_token = fetch.next_token is some(token) and token != @next_page?.token
   if expected.is_empty() and not (is_last or can_move or has_new_token) {
     from = @from
-    expect @pick(fetch) fails Stuck { at: from }
+    expect @pick(fetch, cap) fails Stuck { at: from }
     return true
   }
 
-  batch = @pick(fetch)
-  expect batch.deliveries == expected and batch.has_more == not is_last
+  batch = @pick(fetch, cap)
+  expect batch.deliveries == expected and batch.has_more == (is_capped or not is_last)
   expect batch.too_old == fetch.items.count(row => row.time < @horizon)
   @delivered.extend(expected.map(each => each.item))
-  @move_on(fetch, is_last, can_move)
+  if is_capped {
+    @capped_batches += 1
+    if is_last or can_move { @move_up_to(fetch, expected[expected.size - 1].item) }
+  } else {
+    @move_on(fetch, is_last, can_move)
+  }
+
   @keep(batch.marker)
   batch.has_more
+}
+
+// After a capped batch, the run and its token stay, and the horizon stops short of the last
+// delivery.
+fn World.move_up_to(edit self, fetch: Fetch<Row>, last: Row) {
+  for row in @delivered + fetch.items {
+    if row.time <= @now {
+      @horizon =
+        max(@horizon, min(min(row.time, last.time), @run?.started_at else @now) - @lookback())
+    }
+  }
+
+  @from = max(@from, @horizon)
 }
 
 fn World.move_on(edit self, fetch: Fetch<Row>, is_last: Bool, can_move: Bool) {
@@ -154,22 +179,26 @@ fn World.keep(edit self, marker: Marker<Int, Int>) {
   expect @marker.next_page() == @next_page
 }
 
-fn World.pick(self, fetch: Fetch<Row>) -> unseen.Batch<Row, Int, Int> {
-  unseen.pick(fetch, @marker, @lookback(), row => row.id, row => row.time, row => row.version)
+fn World.pick(self, fetch: Fetch<Row>, cap: Int?) -> unseen.Batch<Row, Int, Int> {
+  unseen.pick(fetch, @marker, @lookback(), row => row.id, row => row.time, row => row.version, cap)
 }
 
-// Follows pages of this size to their end, which takes no more of them than the log fills.
+// Follows pages of this size to their end, which takes no more of them than the log fills. A
+// page that's capped is fetched again.
 fn World.catch_up(edit self, size: Int) {
-  for _ in 0..=@log.size / size {
+  @capped_batches = 0
+  var fetches = 0
+  while fetches - @capped_batches <= @log.size / size {
     if not @pass(@next_fetch(size)) { return }
+    fetches += 1
   }
 
   panic("the pages didn't end")
 }
 
 test "nothing is missed or repeated, however pages and writes mix" (setup: Setup, seed: u32) {
-  for run in 0..5 {
-    var world = World { setup, rng: random.new(Int(seed) * 5 + run) }
+  for run in 0..10 {
+    var world = World { setup, rng: random.new(Int(seed) * 10 + run), uses_caps: run >= 5 }
     for _ in 0..120 {
       match world.rng.below(16) {
         0..=3 => world.write()

@@ -28,6 +28,8 @@ type World {
   rng: random.Rng,
   now: Moment = Moment.from_seconds(100),
   extra_lookback: Duration = 0s,
+  // Whether the job gives some of its fetches a cap.
+  uses_caps: Bool = false,
   rows: List<Row> = [],
   deleted: Set<Int> = Set(),
   marker: Marker<Int, Int> = Marker.new(Moment.epoch()),
@@ -122,7 +124,9 @@ fn World.poll(edit self, limit: Int) {
   var items = @query()
   cut_off = items.split_off(min(limit, items.size))
   is_full = items.size == limit
-  expected = @deliveries_from(items)
+  cap: Int? = if @uses_caps and @rng.below(4) > 0 { 1 + @rng.below(3) } else { none }
+  var expected = @deliveries_from(items)
+  left_out = expected.split_off(min(cap else expected.size, expected.size)).map(each => each.item)
   from = @marker.fetch_from()
   can_move = match @setup.order {
     :oldest_first => items.any(row => row.time > from)
@@ -132,19 +136,27 @@ fn World.poll(edit self, limit: Int) {
 
   fetch = Fetch { items, started_at: @now, is_full, order: @setup.order }
   if is_full and expected.is_empty() and not can_move {
-    expect @pick(fetch) fails Stuck { at: from }
+    expect @pick(fetch, cap) fails Stuck { at: from }
     return
   }
 
-  batch = @pick(fetch)
+  batch = @pick(fetch, cap)
   expect batch.deliveries == expected
   expect batch.too_old == items.count(row => row.time < @horizon)
-  for row in cut_off.filter(row => row.time >= from) {
+  for row in (cut_off + left_out).filter(row => row.time >= from) {
     expect batch.has_more and batch.marker.fetch_from() <= row.time
   }
 
-  resume_at = if not is_full or can_move { @move_on(fetch) } else { from }
-  for row in items {
+  resume_at: Moment? = if is_full and not can_move {
+    from
+  } else if left_out.is_empty() {
+    @move_on(fetch)
+  } else {
+    @move_horizon(items, min(expected[expected.size - 1].item.time, @run_started_at else @now))
+    max(from, @horizon)
+  }
+
+  for row in items.filter(row => not left_out.has(row)) {
     @fetched[row.key()] = max(row.time, @fetched.get(row.key()) else row.time)
   }
 
@@ -165,23 +177,26 @@ fn World.move_on(edit self, fetch: Fetch<Row>) -> Moment? {
   started_at = @run_started_at else @now
   is_cut_off = fetch.is_full and fetch.order is :oldest_first
   @run_started_at = if is_cut_off { started_at } else { none }
-  newest = try fetch.items.map(row => row.time).max()
-  for time in fetch.items.map(row => row.time) + @fetched.values() {
-    if time <= min(newest, @now) {
-      @horizon = max(@horizon, min(time, started_at) - @lookback())
-    }
-  }
-
-  if is_cut_off { newest } else { none }
+  @move_horizon(fetch.items, started_at)
+  if is_cut_off { fetch.items.map(row => row.time).max() } else { none }
 }
 
-fn World.pick(self, fetch: Fetch<Row>) -> unseen.Batch<Row, Int, Int> {
-  unseen.pick(fetch, @marker, @lookback(), row => row.id, row => row.time, row => row.version)
+// Counts the lookback period from the newest timestamp that was reached, but no later than
+// `latest`.
+fn World.move_horizon(edit self, items: [Row], latest: Moment) {
+  newest = items.map(row => row.time).max() else return
+  for time in items.map(row => row.time) + @fetched.values() {
+    if time <= min(newest, @now) { @horizon = max(@horizon, min(time, latest) - @lookback()) }
+  }
+}
+
+fn World.pick(self, fetch: Fetch<Row>, cap: Int?) -> unseen.Batch<Row, Int, Int> {
+  unseen.pick(fetch, @marker, @lookback(), row => row.id, row => row.time, row => row.version, cap)
 }
 
 test "nothing is missed or repeated, however polls and writes mix" (setup: Setup, seed: u32) {
-  for run in 0..10 {
-    var world = World { setup, rng: random.new(Int(seed) * 10 + run) }
+  for run in 0..20 {
+    var world = World { setup, rng: random.new(Int(seed) * 20 + run), uses_caps: run >= 10 }
     for _ in 0..125 {
       match world.rng.below(15) {
         0..=2 => world.add_row()
@@ -196,6 +211,7 @@ test "nothing is missed or repeated, however polls and writes mix" (setup: Setup
     }
 
     // One fetch with room to spare ends a run of full ones, and another looks back behind it.
+    world.uses_caps = false
     for _ in 0..2 { world.poll(world.rows.size + 1) }
     expect world.live_rows().all(row => world.fetched.has(row.key()))
   }
