@@ -151,8 +151,16 @@ pub fn pick<Item: Copy + Owned, Id: Key + Copy + Owned, Version: Key + Copy + Ow
   version: pure fn(Item) -> Version,
   cap: Cap? = none,
 ) -> Batch<Item, Id, Version> fails Stuck {
-  // Each unseen version is delivered once, and nothing else is.
-  claim if succeeds {
+  // A batch never holds more than its cap, and leaves something out only if it holds that many.
+  spec is_capped =
+    succeeds and marker.has_waiting(fetch.items, result.deliveries, identity, timestamp, version)
+  claim if succeeds and cap is some(most) { result.deliveries.size <= most }
+  claim if is_capped {
+    cap is some(most) and result.deliveries.size == most and result.has_more
+  }
+
+  // Unless it does, each unseen version is delivered once.
+  claim if succeeds and not is_capped {
     every key: (Id, Version) {
       is_due = fetch.items.any(
         item => (identity(item), version(item)) == key and marker.is_unseen(key, timestamp(item))
@@ -160,6 +168,18 @@ pub fn pick<Item: Copy + Owned, Id: Key + Copy + Owned, Version: Key + Copy + Ow
 
       copies = result.deliveries.count(each => (identity(each.item), version(each.item)) == key)
       copies == if is_due { 1 } else { 0 }
+    }
+  }
+
+  // None is ever delivered twice, and nothing else is delivered.
+  claim if succeeds {
+    every key: (Id, Version) {
+      is_due = fetch.items.any(
+        item => (identity(item), version(item)) == key and marker.is_unseen(key, timestamp(item))
+      )
+
+      copies = result.deliveries.count(each => (identity(each.item), version(each.item)) == key)
+      copies <= if is_due { 1 } else { 0 }
     }
   }
 
@@ -212,10 +232,17 @@ pub fn pick<Item: Copy + Owned, Id: Key + Copy + Owned, Version: Key + Copy + Ow
     result.too_old == fetch.items.count(item => timestamp(item) < marker.horizon)
   }
 
-  // What was fetched counts as seen from now on, and so does all that did before.
+  // What the cap left out stays unseen, and is still asked for. All else that was fetched counts as
+  // seen from now on, and so does all that did before.
   claim if succeeds {
     every item in fetch.items {
-      result.marker.rules_out((identity(item), version(item)), timestamp(item))
+      key = (identity(item), version(item))
+      if marker.is_waiting(item, result.deliveries, identity, timestamp, version) {
+        result.marker.is_unseen(key, timestamp(item))
+          and result.marker.fetch_from() <= max(marker.fetch_from(), timestamp(item))
+      } else {
+        result.marker.rules_out(key, timestamp(item))
+      }
     }
   }
 
@@ -267,30 +294,31 @@ pub fn pick<Item: Copy + Owned, Id: Key + Copy + Owned, Version: Key + Copy + Ow
     result.marker.horizon <= max(marker.horizon, fetch.started_at - lookback)
   }
 
-  // After a fetch that isn't full, the next one looks back to the horizon.
-  claim if not fetch.counts_as_full() {
+  // After a fetch that's neither full nor capped, the next one looks back to the horizon.
+  claim if not fetch.counts_as_full() and not is_capped {
     succeeds and not result.has_more and result.marker.fetch_from() == result.marker.horizon
   }
 
-  // A fetch brings the horizon up to date, and the last of a run's pages does so for them all. If
-  // it may lack its very first timestamp, the marker stays.
-  claim if succeeds {
-    if fetch.may_lack(marker.fetch_from(), timestamp) {
-      result.marker.horizon == marker.horizon
-        and result.marker.fetch_from() == marker.fetch_from()
-        and (result.marker.is_paging() or result.marker.sweep == marker.sweep)
-    } else {
-      every time: Moment {
-        if fetch.has_reached(time, marker, timestamp)
-            or (not result.has_more and marker.pages_reached() == time) {
-          result.marker.horizon >= min(time, marker.sweep_start(fetch.started_at)) - lookback
-        }
+  // If a fetch may lack its very first timestamp, the marker stays.
+  spec may_lack_first = fetch.may_lack(marker.fetch_from(), timestamp)
+  claim if succeeds and may_lack_first {
+    result.marker.horizon == marker.horizon
+      and result.marker.fetch_from() == marker.fetch_from()
+      and (result.marker.is_paging() or result.marker.sweep == marker.sweep)
+  }
+
+  // Any other brings the horizon up to date, and the last of a run's pages does so for them all.
+  claim if succeeds and not may_lack_first and not is_capped {
+    every time: Moment {
+      if fetch.has_reached(time, marker, timestamp)
+          or (not result.has_more and marker.pages_reached() == time) {
+        result.marker.horizon >= min(time, marker.sweep_start(fetch.started_at)) - lookback
       }
     }
   }
 
   // The horizon goes no further than that, so it waits for a source that has stalled.
-  claim if succeeds {
+  claim if succeeds and not is_capped {
     result.marker.horizon == marker.horizon or any time: Moment {
       (fetch.has_reached(time, marker, timestamp)
           or (not result.has_more and marker.pages_reached() == time))
@@ -298,8 +326,42 @@ pub fn pick<Item: Copy + Owned, Id: Key + Copy + Owned, Version: Key + Copy + Ow
     }
   }
 
-  // The next fetch resumes at the first timestamp that may be incomplete, or else looks back.
-  claim if succeeds {
+  // A capped fetch counts only up to its last delivery.
+  claim if is_capped and not may_lack_first {
+    every time: Moment {
+      if fetch.has_reached(time, marker, timestamp) {
+        every each in result.deliveries {
+          done = min(time, timestamp(each.item))
+          result.marker.horizon >= min(done, marker.sweep_start(fetch.started_at)) - lookback
+        }
+      }
+    }
+  }
+
+  claim if is_capped and result.marker.horizon != marker.horizon {
+    result.deliveries.any(each => result.marker.horizon <= timestamp(each.item) - lookback)
+      and any time: Moment {
+        fetch.has_reached(time, marker, timestamp)
+          and result.marker.horizon <= min(time, marker.sweep_start(fetch.started_at)) - lookback
+      }
+  }
+
+  // A capped fetch is asked for again, apart from what's now behind the horizon, and leaves its run
+  // as it was.
+  claim if is_capped {
+    result.marker.next_page() == marker.next_page()
+      and result.marker.fetch_from() == max(marker.fetch_from(), result.marker.horizon)
+  }
+
+  claim if is_capped {
+    result.marker.sweep?.started_at == marker.sweep?.started_at
+      and result.marker.is_paging() == marker.is_paging()
+      and result.marker.pages_reached() == marker.pages_reached()
+  }
+
+  // After any other, the next resumes at the first timestamp that may be incomplete, or else looks
+  // back.
+  claim if succeeds and not is_capped {
     if result.has_more {
       result.marker.fetch_from() >= marker.fetch_from()
         and fetch.may_lack(result.marker.fetch_from(), timestamp)
@@ -310,7 +372,7 @@ pub fn pick<Item: Copy + Owned, Id: Key + Copy + Owned, Version: Key + Copy + Ow
 
   // While there's more, the marker holds the fetch's token, and where the first page was asked
   // from.
-  claim if succeeds {
+  claim if succeeds and not is_capped {
     if result.has_more and fetch.has_token() {
       result.marker.holds_token(fetch.next_token)
         and result.marker.next_page()?.asked_from
@@ -321,16 +383,16 @@ pub fn pick<Item: Copy + Owned, Id: Key + Copy + Owned, Version: Key + Copy + Ow
   }
 
   // Only a token makes a run one of pages, which it then is until there's no more.
-  claim if succeeds {
+  claim if succeeds and not is_capped {
     result.marker.is_paging() == (result.has_more and (fetch.has_token() or marker.is_paging()))
   }
 
   // Such a run keeps its start, and the newest timestamp that any of its pages has reached.
-  claim if succeeds and result.marker.is_paging() {
+  claim if succeeds and not is_capped and result.marker.is_paging() {
     result.marker.sweep?.started_at == marker.sweep_start(fetch.started_at)
   }
 
-  claim if succeeds and result.marker.is_paging() {
+  claim if succeeds and not is_capped and result.marker.is_paging() {
     every time: Moment {
       if fetch.has_reached(time, marker, timestamp) or marker.pages_reached() == time {
         result.marker.pages_reached() is some(newest) and newest >= time
@@ -344,7 +406,9 @@ pub fn pick<Item: Copy + Owned, Id: Key + Copy + Owned, Version: Key + Copy + Ow
 
   var next = copy marker
   items = fetch.in_delivery_order(timestamp)
-  var deliveries = next.deliver(items, fetch.started_at, identity, timestamp, version)
+  (deliveries, has_left_out) =
+    next.deliver(items, fetch.started_at, cap, identity, timestamp, version)
+  prove has_left_out == marker.has_waiting(fetch.items, deliveries, identity, timestamp, version)
   prove every index, each in deliveries {
     any place, item in fetch.items {
       identical(each.item, item) and every other_place, other in fetch.items {
@@ -356,7 +420,11 @@ pub fn pick<Item: Copy + Owned, Id: Key + Copy + Owned, Version: Key + Copy + Ow
   }
 
   prove every item in fetch.items {
-    next.rules_out((identity(item), version(item)), timestamp(item))
+    if marker.is_waiting(item, deliveries, identity, timestamp, version) {
+      has_left_out and not next.seen.has((identity(item), version(item)))
+    } else {
+      next.rules_out((identity(item), version(item)), timestamp(item))
+    }
   }
 
   times = fetch.items.map(timestamp)
@@ -373,23 +441,32 @@ pub fn pick<Item: Copy + Owned, Id: Key + Copy + Owned, Version: Key + Copy + Ow
     if fetch.has_reached(time, marker, timestamp) { reached is some(newest) and newest >= time }
   }
 
+  prove (token is not none) == fetch.has_token()
   prove (covered is :nothing) == fetch.may_lack(marker.fetch_from(), timestamp)
-  var has_more = covered is not :everything
-  if cap is some(most) and deliveries.size > most {
-    next.take_back(deliveries.split_off(most), identity, version)
-    has_more = true
-
+  if has_left_out {
     // The rest have to be fetched again, so the marker keeps its run and its token. The horizon
     // still follows the deliveries, or the marker would come to hold the whole backlog.
-    if covered is not :nothing and reached is some(newest) {
-      done = min(newest, timestamp(deliveries[most - 1].item))
+    if covered is not :nothing and reached is some(newest) and deliveries.last() is some(last) {
+      prove every each in deliveries { timestamp(each.item) <= timestamp(last.item) }
+      prove every item in fetch.items {
+        if marker.is_waiting(item, deliveries, identity, timestamp, version) {
+          timestamp(item) >= timestamp(last.item)
+        }
+      }
+
+      done = min(newest, timestamp(last.item))
       next.move_horizon(min(done, marker.sweep?.started_at else done) - lookback)
     }
   } else {
     next.advance(covered, reached, token, fetch.started_at, lookback)
   }
 
-  Batch { deliveries, marker: next, too_old: times.count(time => time < marker.horizon), has_more }
+  Batch {
+    deliveries,
+    marker: next,
+    too_old: times.count(time => time < marker.horizon),
+    has_more: has_left_out or covered is not :everything,
+  }
 }
 
 // The items, oldest first. A source that's newest first is taken to list its ties that way too.
@@ -433,24 +510,41 @@ fn Fetch.in_delivery_order<Item: Copy + Owned>(
   items
 }
 
-// Remembers the items, and returns those whose version wasn't remembered already.
+// Remembers the items, and returns those whose version wasn't remembered already. Any of those
+// that are beyond the cap stay unseen, and it also returns whether there were some.
 fn Marker.deliver<Id: Key + Copy + Owned, Version: Key + Copy + Owned, Item: Copy + Owned>(
   edit self,
   items: [Item],
   now: Moment,
+  cap: Cap?,
   identity: pure fn(Item) -> Id,
   timestamp: pure fn(Item) -> Moment,
   version: pure fn(Item) -> Version,
-) -> List<Delivery<Item>> {
+) -> (List<Delivery<Item>>, Bool) {
   proved require items.map(timestamp).is_sorted()
 
-  claim result.is_empty()
+  spec delivered = result.0
+  spec is_capped = result.1
+
+  claim is_capped
+    == items.any(item => (old self).is_waiting(item, delivered, identity, timestamp, version))
+  claim if cap is some(most) { delivered.size <= most }
+  claim if is_capped { delivered.size == cap }
+
+  claim delivered.is_empty()
     == not items.any(item => (old self).is_unseen((identity(item), version(item)), timestamp(item)))
 
   claim @horizon == old @horizon and @sweep == old @sweep and @follows(old self)
-  claim every item in items { @rules_out((identity(item), version(item)), timestamp(item)) }
+  claim every item in items {
+    if (old self).is_waiting(item, delivered, identity, timestamp, version) {
+      not @seen.has((identity(item), version(item)))
+    } else {
+      @rules_out((identity(item), version(item)), timestamp(item))
+    }
+  }
+
   claim every key, _ in @seen {
-    (old @seen).has(key) or result.any(each => (identity(each.item), version(each.item)) == key)
+    (old @seen).has(key) or delivered.any(each => (identity(each.item), version(each.item)) == key)
   }
 
   claim every key, time in @seen {
@@ -463,44 +557,52 @@ fn Marker.deliver<Id: Key + Copy + Owned, Version: Key + Copy + Owned, Item: Cop
       item => (identity(item), version(item)) == key and (old self).is_unseen(key, timestamp(item))
     )
 
-    result.count(each => (identity(each.item), version(each.item)) == key)
-      == if is_due { 1 } else { 0 }
+    copies = delivered.count(each => (identity(each.item), version(each.item)) == key)
+    (is_capped and copies == 0) or copies == if is_due { 1 } else { 0 }
   }
 
-  claim every at, each in result {
+  claim every at, each in delivered {
     (each.kind is :changed)
       == ((old self).knows(identity(each.item))
-        or result[..at].any(earlier => identity(earlier.item) == identity(each.item)))
+        or delivered[..at].any(earlier => identity(earlier.item) == identity(each.item)))
   }
 
-  claim every each in result {
+  claim every each in delivered {
     each.is_outdated == (old self).knows_later(identity(each.item), timestamp(each.item), now)
   }
 
-  claim result.map(each => timestamp(each.item)).is_sorted()
-  claim every at, each in result {
+  claim delivered.map(each => timestamp(each.item)).is_sorted()
+  claim every at, each in delivered {
     any place, item in items {
       identical(each.item, item) and every other in items[..place] {
-        not (old self).is_waiting(other, result[..at], identity, timestamp, version)
+        not (old self).is_waiting(other, delivered[..at], identity, timestamp, version)
       }
     }
   }
 
   var known = @known_items(now)
-  var deliveries = List<Delivery<Item>>()
+  var deliveries = List<Delivery<Item>>(), has_left_out = false
   for index, item in items {
     invariant @horizon == old @horizon and @sweep == old @sweep and @follows(old self)
     invariant every _, time in @seen { time >= @horizon }
     invariant every done in items[..index] {
       @rules_out((identity(done), version(done)), timestamp(done))
+        or (has_left_out and @is_unseen((identity(done), version(done)), timestamp(done)))
+    }
+
+    invariant if cap is some(most) { deliveries.size <= most }
+    invariant if has_left_out {
+      deliveries.size == cap
+        and items[..index].any(done => @is_unseen((identity(done), version(done)), timestamp(done)))
     }
 
     invariant every key: (Id, Version) {
-      @seen.has(key)
-        == ((old @seen).has(key)
-          or items[..index].any(
-            done => (identity(done), version(done)) == key and timestamp(done) >= @horizon
-          ))
+      (has_left_out and not @seen.has(key))
+        or @seen.has(key)
+          == ((old @seen).has(key)
+            or items[..index].any(
+              done => (identity(done), version(done)) == key and timestamp(done) >= @horizon
+            ))
     }
 
     invariant every key, time in @seen {
@@ -559,6 +661,9 @@ fn Marker.deliver<Id: Key + Copy + Owned, Version: Key + Copy + Owned, Item: Cop
     key = (identity(item), version(item))
     if @seen.get(key) is some(earlier) {
       @seen[key] = max(earlier, time)
+    } else if deliveries.size == cap {
+      // This can't end the loop, since a later item may re-date a version that's remembered.
+      has_left_out = true
     } else {
       kind: Kind = if known.has(key.0) { :changed } else { :new }
       is_outdated = time < known.get_or_insert(key.0, @horizon)
@@ -573,19 +678,7 @@ fn Marker.deliver<Id: Key + Copy + Owned, Version: Key + Copy + Owned, Item: Cop
     }
   }
 
-  deliveries
-}
-
-// Makes the versions of these deliveries unseen again.
-fn Marker.take_back<Id: Key + Copy + Owned, Version: Key + Copy + Owned, Item: Owned>(
-  edit self,
-  deliveries: [Delivery<Item>],
-  identity: pure fn(Item) -> Id,
-  version: pure fn(Item) -> Version,
-) {
-  for each in deliveries {
-    _ = @seen.swap_remove((identity(each.item), version(each.item)))
-  }
+  (deliveries, has_left_out)
 }
 
 // Each item that's remembered, with the timestamp before which a version of it is outdated. A
@@ -676,6 +769,12 @@ fn Marker.advance(
 
   claim @follows(old self)
   claim every key, time in @seen { (old @seen).get(key) == time }
+  claim @horizon <= max(old @horizon, fetch_started_at - lookback)
+  claim @is_paging()
+    == (covered is not :everything and (token is not none or (old self).is_paging()))
+  claim if @is_paging() {
+    @sweep?.started_at == (old self).sweep_start(fetch_started_at)
+  }
 
   // Late arrivals can land behind a sweep while it runs. Counting the lookback period from the
   // sweep's first fetch keeps them ahead of the horizon, where the next sweep finds them.
@@ -702,6 +801,12 @@ fn Marker.advance(
 
 // Moves the horizon, though never back. What's behind it is forgotten, and no longer asked for.
 fn Marker.move_horizon(edit self, to: Moment) {
+  claim @horizon == max(old @horizon, to) and @follows(old self)
+  claim @fetch_from() == max((old self).fetch_from(), @horizon)
+  claim @sweep?.started_at == (old @sweep)?.started_at
+    and identical(@sweep?.paging, (old @sweep)?.paging)
+  claim every key, time in @seen { (old @seen).get(key) == time }
+
   horizon = max(@horizon, to)
   @horizon = horizon
   @seen.retain((_, time) => time >= horizon)
@@ -817,6 +922,19 @@ pub spec fn Marker.is_waiting<Id: Key + Copy + Owned, Version: Key + Copy + Owne
   key = (identity(item), version(item))
   @is_unseen(key, timestamp(item))
     and not deliveries.any(each => (identity(each.item), version(each.item)) == key)
+}
+
+// Whether any of the items is waiting in that way.
+pub spec fn Marker.has_waiting<Id: Key + Copy + Owned, Version: Key + Copy + Owned, Item: Owned>(
+  self,
+  items: [Item],
+  deliveries: [Delivery<Item>],
+  identity: pure fn(Item) -> Id,
+  timestamp: pure fn(Item) -> Moment,
+  version: pure fn(Item) -> Version,
+) -> Bool {
+  opaque
+  items.any(item => @is_waiting(item, deliveries, identity, timestamp, version))
 }
 
 // Whether a version can never be delivered with this timestamp, because that's behind the horizon
