@@ -1,16 +1,20 @@
 // Laws about a whole series of polls. This file is only here for its proofs, and can't be imported
 // by the package's users.
 import json
-import ./unseen { Batch, Fetch, Lookback, Marker, Stuck }
+import ./unseen { Batch, Cap, Fetch, Lookback, Marker, Stuck }
 
 pub data Row { id: Text, version: Int, time: Moment, body: Text }
 
-// The lookback may be different each time, and the job may drop its token before any fetch.
-pub data Round { fetch: Fetch<Row>, lookback: Lookback, drops_token: Bool }
+// The lookback and the cap may differ each time, and the job may drop its token before any fetch.
+pub data Round { fetch: Fetch<Row>, lookback: Lookback, cap: Cap?, drops_token: Bool }
 
-fn poll(fetch: Fetch<Row>, marker: Marker<Text, Int>, lookback: Lookback) -> Batch<Row, Text, Int>
-    fails Stuck {
-  unseen.pick(fetch, marker, lookback, row => row.id, row => row.time, row => row.version)
+fn poll(
+  fetch: Fetch<Row>,
+  marker: Marker<Text, Int>,
+  lookback: Lookback,
+  cap: Cap? = none,
+) -> Batch<Row, Text, Int> fails Stuck {
+  unseen.pick(fetch, marker, lookback, row => row.id, row => row.time, row => row.version, cap)
 }
 
 fn Row.is_same_version(self, other: Row) -> Bool { (@id, @version) == (other.id, other.version) }
@@ -27,12 +31,18 @@ pub proof fn same_either_way(
   mirror: Fetch<Row>,
   marker: Marker<Text, Int>,
   lookback: Lookback,
+  cap: Cap?,
 ) {
   require fetch.order is :oldest_first, not fetch.counts_as_full()
   require mirror.order is :newest_first, not mirror.counts_as_full()
   require mirror.items == fetch.items.reversed(), mirror.started_at == fetch.started_at
 
-  claim poll(fetch, marker, lookback).deliveries == poll(mirror, marker, lookback).deliveries
+  claim poll(fetch, marker, lookback, cap).deliveries
+    == poll(mirror, marker, lookback, cap).deliveries
+
+  prove identical(mirror.items.reversed(), fetch.items)
+  prove not fetch.may_lack(marker.fetch_from(), row => row.time)
+  prove not mirror.may_lack(marker.fetch_from(), row => row.time)
 }
 
 // Whatever the source returns, a version is delivered at most once, unless its timestamp moves.
@@ -51,7 +61,7 @@ pub fn never_repeated(row: Row, start: Marker<Text, Int>, rounds: [Round]) -> In
     invariant times_delivered == 0 or (times_delivered == 1 and marker.rules_out(key, row.time))
 
     if round.drops_token { marker.drop_token() }
-    batch = poll(round.fetch, marker, round.lookback) catch _ { continue }
+    batch = poll(round.fetch, marker, round.lookback, round.cap) catch _ { continue }
     copies = batch.deliveries.count(each => each.item.is_same_version(row))
 
     // A version is delivered only if it wasn't ruled out.
@@ -69,7 +79,8 @@ pub fn never_repeated(row: Row, start: Marker<Text, Int>, rounds: [Round]) -> In
 }
 
 // However a version is re-dated, a poll delivers it exactly when it's fetched with a timestamp at
-// or after the horizon, and no earlier fetch had it with such a timestamp.
+// or after the horizon, and no earlier fetch had it with such a timestamp. A fetch whose cap
+// leaves the version out doesn't count.
 pub fn repeated_only_once_forgotten(row: Row, start: Moment, rounds: [Round]) -> Bool {
   claim result
 
@@ -83,11 +94,16 @@ pub fn repeated_only_once_forgotten(row: Row, start: Moment, rounds: [Round]) ->
     }
 
     if round.drops_token { marker.drop_token() }
-    batch = poll(round.fetch, marker, round.lookback) catch _ { continue }
+    batch = poll(round.fetch, marker, round.lookback, round.cap) catch _ { continue }
     is_due = row.is_among(round.fetch.items, since: marker.horizon)
       and not row.is_among(fetched, since: marker.horizon)
     copies = batch.deliveries.count(each => each.item.is_same_version(row))
     prove marker.rules_out(key, marker.horizon) == row.is_among(fetched, marker.horizon)
+    if is_due and copies == 0 and round.ran_out_of_room(batch) {
+      marker = batch.marker
+      continue
+    }
+
     if copies != if is_due { 1 } else { 0 } { return false }
     fetched.extend(round.fetch.items)
     marker = batch.marker
@@ -102,14 +118,15 @@ fn Row.is_among(self, rows: [Row], since: Moment) -> Bool {
 
 // The marker stays small, even in a backlog. Unless a fetch may lack its very first timestamp, the
 // marker then remembers nothing from more than one lookback before that fetch's newest item that
-// isn't in the future, or before the run of full fetches began, if that's earlier.
+// isn't in the future, or before the run of full fetches began, if that's earlier. If its cap
+// leaves some out, it counts only up to its last delivery.
 pub fn stays_small(row: Row, start: Moment, rounds: [Round]) -> ProofOnly<Bool> {
   claim result
 
   spec key = (row.id, row.version)
   spec var has_stayed_small = true
   var marker = Marker<Text, Int>.new(start), fetched = List<Row>()
-  var run_started_at: Moment? = none
+  spec var run_started_at: Moment? = none
   for round in rounds {
     invariant has_stayed_small
     invariant if marker.remembered(key) is some(time) { row.is_among(fetched, since: time) }
@@ -117,19 +134,46 @@ pub fn stays_small(row: Row, start: Moment, rounds: [Round]) -> ProofOnly<Bool> 
 
     if round.drops_token { marker.drop_token() }
     fetch = round.fetch
-    batch = poll(fetch, marker, round.lookback) catch _ { continue }
+    batch = poll(fetch, marker, round.lookback, round.cap) catch _ { continue }
     fetched.extend(fetch.items)
-    started_at = min(fetch.started_at, run_started_at else fetch.started_at)
+    spec started_at = min(fetch.started_at, run_started_at else fetch.started_at)
 
     spec may_lack_first = fetch.may_lack(marker.fetch_from(), other => other.time)
     spec is_forgotten = batch.marker.remembered(key) is none
+    spec is_capped = has_left_out(fetch, marker, batch)
+    spec last = batch.deliveries.size - 1
+    spec latest = if is_capped and last >= 0 {
+      min(batch.deliveries[last].item.time, started_at)
+    } else {
+      started_at
+    }
+
+    prove marker.sweep_start(fetch.started_at) >= started_at
+    prove every other in fetch.items {
+      if other.time <= fetch.started_at and not may_lack_first {
+        fetch.has_reached(other.time, marker, each => each.time)
+          and batch.marker.horizon >= min(other.time, latest) - round.lookback
+      }
+    }
+
+    prove if batch.marker.remembered(key) is some(time) {
+      time >= batch.marker.horizon and row.is_among(fetched, since: time)
+    }
+
     spec is_recent = every other in fetch.items {
       other.time > fetch.started_at
-        or row.is_among(fetched, since: min(other.time, started_at) - round.lookback)
+        or row.is_among(fetched, since: min(other.time, latest) - round.lookback)
     }
 
     spec has_stayed_small = has_stayed_small and (may_lack_first or is_forgotten or is_recent)
-    run_started_at = if batch.has_more { started_at } else { none }
+    spec run_started_at = if is_capped {
+      run_started_at
+    } else if batch.has_more {
+      started_at
+    } else {
+      none
+    }
+
     marker = batch.marker
   }
 
@@ -137,8 +181,8 @@ pub fn stays_small(row: Row, start: Moment, rounds: [Round]) -> ProofOnly<Bool> 
 }
 
 // A row that shows up within the lookback period, and stays, is delivered. After any series of
-// polls, it takes at most two more that aren't full: one to end a run of full fetches, and one to
-// look behind it. Each fetch that starts after `shown_at` can see the row.
+// polls, it takes at most two more that aren't full and have no cap: one to end a run of full
+// fetches, and one to look behind it. Each fetch that starts after `shown_at` can see the row.
 pub fn never_missed(
   row: Row,
   shown_at: Moment,
@@ -164,8 +208,9 @@ pub fn never_missed(
     if round.drops_token { marker.drop_token() }
     if marker.next_page() is none { asked_at = round.fetch.started_at }
     if not is_honest(round.fetch, marker, asked_at, row, shown_at) { continue }
-    batch = poll(round.fetch, marker, round.lookback) catch _ { continue }
+    batch = poll(round.fetch, marker, round.lookback, round.cap) catch _ { continue }
     if batch.deliveries.any(each => each.item.is_same_version(row)) { return true }
+    proof is_still_sought(round, marker, asked_at, row, shown_at)
     marker = batch.marker
   }
 
@@ -186,7 +231,8 @@ pub fn never_missed(
 }
 
 // A row needn't stay. Until the source replaces or deletes it, the first fetch that holds it
-// delivers it, and the job can't catch up twice without it, even if every fetch is full.
+// and has room delivers it, and the job can't catch up twice without it, even if every fetch is
+// full or capped.
 pub fn never_missed_while_there(
   row: Row,
   shown_at: Moment,
@@ -210,13 +256,13 @@ pub fn never_missed_while_there(
     // The row has left the source, so nothing more is promised.
     if not is_honest(fetch, marker, asked_at, row, shown_at) { return true }
 
-    batch = poll(fetch, marker, round.lookback) catch _ {
+    batch = poll(fetch, marker, round.lookback, round.cap) catch _ {
       if fetch.items.has(row) { return false }
       continue
     }
 
     if batch.deliveries.any(each => each.item.is_same_version(row)) { return true }
-    if fetch.items.has(row) { return false }
+    if fetch.items.has(row) and not round.ran_out_of_room(batch) { return false }
 
     // Only the fetches since the row showed up count.
     has_shown_up = fetch.started_at > shown_at
@@ -225,6 +271,7 @@ pub fn never_missed_while_there(
 
     // A lookback that's too short for the row ends the promise too.
     if not round.allows_for(row, shown_at) { return true }
+    proof is_still_sought(round, marker, asked_at, row, shown_at)
     marker = batch.marker
   }
 
@@ -233,7 +280,7 @@ pub fn never_missed_while_there(
 
 // A source may fall behind the clock by any amount. Until it has shown something more than a
 // lookback newer than a row, that row is still asked for, and the first fetch that holds it
-// delivers it. Items that are dated in the future, after every fetch, don't count.
+// and has room delivers it. Items that are dated in the future, after every fetch, don't count.
 pub fn waits_for_a_stalled_source(
   row: Row,
   start: Moment,
@@ -264,13 +311,13 @@ pub fn waits_for_a_stalled_source(
     invariant if marker.pages_reached() is some(time) { time - row.time <= shortest }
 
     if round.drops_token { marker.drop_token() }
-    batch = poll(round.fetch, marker, round.lookback) catch _ {
+    batch = poll(round.fetch, marker, round.lookback, round.cap) catch _ {
       if round.fetch.items.has(row) { return false }
       continue
     }
 
     if batch.deliveries.any(each => each.item.is_same_version(row)) { return true }
-    if round.fetch.items.has(row) { return false }
+    if round.fetch.items.has(row) and not round.ran_out_of_room(batch) { return false }
 
     // Nothing that the horizon can go by is more than a lookback after the row.
     prove every time: Moment {
@@ -327,6 +374,61 @@ pub fn catches_up(
   }
 
   false
+}
+
+// A poll that doesn't deliver a row leaves it to be found, whether or not its cap left the row out.
+proof fn is_still_sought(
+  round: Round,
+  marker: Marker<Text, Int>,
+  asked_at: Moment,
+  row: Row,
+  shown_at: Moment,
+) {
+  require will_find(marker, row, shown_at), is_within_run(marker, asked_at)
+  require if marker.next_page() is none { asked_at == round.fetch.started_at }
+  require is_honest(round.fetch, marker, asked_at, row, shown_at), round.allows_for(row, shown_at)
+  require poll(round.fetch, marker, round.lookback, round.cap) succeeds
+
+  spec batch = poll(round.fetch, marker, round.lookback, round.cap)
+
+  require not batch.deliveries.any(each => each.item.is_same_version(row))
+
+  claim will_find(batch.marker, row, shown_at)
+  claim if marker.fetch_from() <= row.time and asked_at > shown_at {
+    batch.marker.fetch_from() <= row.time
+  }
+
+  prove if round.fetch.items.has(row) {
+    marker.is_waiting(
+      row,
+      batch.deliveries,
+      each => each.id,
+      each => each.time,
+      each => each.version,
+    ) and has_left_out(round.fetch, marker, batch)
+  }
+
+  prove batch.marker.remembered((row.id, row.version)) is none
+  prove batch.marker.horizon <= row.time by { cases round.fetch.items.has(row) }
+}
+
+spec fn has_left_out(
+  fetch: Fetch<Row>,
+  marker: Marker<Text, Int>,
+  batch: Batch<Row, Text, Int>,
+) -> Bool {
+  marker.has_waiting(
+    fetch.items,
+    batch.deliveries,
+    row => row.id,
+    row => row.time,
+    row => row.version,
+  )
+}
+
+// Whether a batch holds all that its cap allows, and says that there's more.
+fn Round.ran_out_of_room(self, batch: Batch<Row, Text, Int>) -> Bool {
+  batch.deliveries.size == @cap and batch.has_more
 }
 
 // Whether the lookback is long enough for how late the row is, or has been so far. So a poll from

@@ -534,7 +534,7 @@ fn Marker.deliver<Id: Key + Copy + Owned, Version: Key + Copy + Owned, Item: Cop
   claim delivered.is_empty()
     == not items.any(item => (old self).is_unseen((identity(item), version(item)), timestamp(item)))
 
-  claim @horizon == old @horizon and @sweep == old @sweep and @follows(old self)
+  claim @horizon == old @horizon and identical(@sweep, old @sweep) and @follows(old self)
   claim every item in items {
     if (old self).is_waiting(item, delivered, identity, timestamp, version) {
       not @seen.has((identity(item), version(item)))
@@ -583,7 +583,7 @@ fn Marker.deliver<Id: Key + Copy + Owned, Version: Key + Copy + Owned, Item: Cop
   var known = @known_items(now)
   var deliveries = List<Delivery<Item>>(), has_left_out = false
   for index, item in items {
-    invariant @horizon == old @horizon and @sweep == old @sweep and @follows(old self)
+    invariant @horizon == old @horizon and identical(@sweep, old @sweep) and @follows(old self)
     invariant every _, time in @seen { time >= @horizon }
     invariant every done in items[..index] {
       @rules_out((identity(done), version(done)), timestamp(done))
@@ -772,6 +772,7 @@ fn Marker.advance(
   claim @horizon <= max(old @horizon, fetch_started_at - lookback)
   claim @is_paging()
     == (covered is not :everything and (token is not none or (old self).is_paging()))
+  claim if covered is :nothing and not @is_paging() { identical(@sweep, old @sweep) }
   claim if @is_paging() {
     @sweep?.started_at == (old self).sweep_start(fetch_started_at)
   }
@@ -806,6 +807,9 @@ fn Marker.move_horizon(edit self, to: Moment) {
   claim @sweep?.started_at == (old @sweep)?.started_at
     and identical(@sweep?.paging, (old @sweep)?.paging)
   claim every key, time in @seen { (old @seen).get(key) == time }
+  claim every key: (Id, Version) {
+    if @seen.has(key) { (old @seen).has(key) }
+  }
 
   horizon = max(@horizon, to)
   @horizon = horizon
