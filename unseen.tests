@@ -655,6 +655,44 @@ test "what a cap left out is judged by the marker that it's delivered with" {
   expect shown(page(:oldest_first, remembers, redated)) == "changed a2 (outdated)"
 }
 
+// Few values make ties, repeats, re-dated versions and items that are too old or in the future
+// common.
+data Listing {
+  id: Int where 0 <= it <= 2,
+  minute: Int where -1 <= it <= 4,
+  version: Int where 1 <= it <= 3,
+}
+
+fn Listing.as_row(self) -> Row { row("{@id}", @minute * 60, @version) }
+
+test "a cap gives the first of the same deliveries, and changes nothing if they all fit" (
+  earlier: [Listing; 3],
+  listings: [Listing; 8],
+  order: Order,
+  is_full: Bool,
+) {
+  marker = page(order, start(), earlier.map(listing => listing.as_row()), each(none, "A")).marker
+  items = listings.map(listing => listing.as_row())
+  token: Text? = each(none, "A", "B")
+  for cap in 1..=items.size {
+    whole = page(order, marker, items, token, is_full: is_full) catch _ {
+      expect page(order, marker, items, token, is_full: is_full, cap: cap) fails Stuck { .. }
+      continue
+    }
+
+    batch = page(order, marker, items, token, is_full: is_full, cap: cap)
+    expect batch.deliveries == whole.deliveries.first_items(cap) and batch.too_old == whole.too_old
+    if whole.deliveries.size <= cap {
+      expect batch == whole and json.encode(batch.marker) == json.encode(whole.marker)
+    } else {
+      rest = page(order, batch.marker, items, token, is_full: is_full)
+      expect batch.has_more
+      expect rest.deliveries.map(next => next.item)
+        == whole.deliveries[cap..].map(next => next.item)
+    }
+  }
+}
+
 test "four hours at 30 items a minute come 500 at a time, with a marker that stays small" {
   order = each(Order.all)
   log = List.filled_by(7230, index => row("{index}", index * 2))
