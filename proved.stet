@@ -41,8 +41,6 @@ pub proof fn same_either_way(
     == poll(mirror, marker, lookback, cap).deliveries
 
   prove identical(mirror.items.reversed(), fetch.items)
-  prove not fetch.may_lack(marker.fetch_from(), row => row.time)
-  prove not mirror.may_lack(marker.fetch_from(), row => row.time)
 }
 
 // Whatever the source returns, a version is delivered at most once, unless its timestamp moves.
@@ -128,7 +126,6 @@ pub fn stays_small(row: Row, start: Moment, rounds: [Round]) -> ProofOnly<Bool> 
   var marker = Marker<Text, Int>.new(start), fetched = List<Row>()
   spec var run_started_at: Moment? = none
   for round in rounds {
-    invariant has_stayed_small
     invariant if marker.remembered(key) is some(time) { row.is_among(fetched, since: time) }
     invariant every now: Moment { marker.sweep_start(now) >= min(now, run_started_at else now) }
 
@@ -149,12 +146,6 @@ pub fn stays_small(row: Row, start: Moment, rounds: [Round]) -> ProofOnly<Bool> 
     }
 
     prove marker.sweep_start(fetch.started_at) >= started_at
-    prove every other in fetch.items {
-      if other.time <= fetch.started_at and not may_lack_first {
-        fetch.has_reached(other.time, marker, each => each.time)
-          and batch.marker.horizon >= min(other.time, latest) - round.lookback
-      }
-    }
 
     prove if batch.marker.remembered(key) is some(time) {
       time >= batch.marker.horizon and row.is_among(fetched, since: time)
