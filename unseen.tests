@@ -710,6 +710,64 @@ test "four hours at 30 items a minute come 500 at a time, with a marker that sta
   expect delivered == log
 }
 
+// Version 1 of a at second 100, of b at 200, and so on, up to f at 600.
+fn six_rows() -> List<Row> {
+  List.filled_by(6, index => row("abcdef"[index..index + 1], (index + 1) * 100))
+}
+
+test "a capped first page that's passed again is still known to have been asked from its point" {
+  rows = six_rows()
+  first = page(:oldest_first, start(), rows[..3], "3", now: 1000, cap: 2)
+  expect shown(first) == "new a1, new b1" and first.has_more
+
+  restored = json.decode<RowMarker>(json.encode(first.marker))
+  second = page(:oldest_first, restored, rows[..3], "3", now: 1000, cap: 2)
+  expect shown(second) == "new c1" and next_step(second) == "more from 300, page 3 asked from 0"
+
+  third = page(:oldest_first, second.marker, rows[3..], now: 1000, cap: 2)
+  expect shown(third) == "new d1, new e1" and third.has_more
+  last = page(:oldest_first, third.marker, rows[3..], now: 1000, cap: 2)
+  expect shown(last) == "new f1" and next_step(last) == "done from 540"
+}
+
+test "a capped first fetch with no token moves the point to fetch from" {
+  batch = page(:oldest_first, start(), six_rows()[..4], now: 1000, cap: 2)
+  expect shown(batch) == "new a1, new b1" and next_step(batch) == "more from 140"
+}
+
+// The page that a marker asks for, from an oldest-first source whose token is an offset.
+fn offset_page(rows: [Row], marker: RowMarker, size: Int) -> (List<Row>, Text?) {
+  next = marker.next_page()
+  from = next?.asked_from else marker.fetch_from()
+  offset = next?.token.to_int() else 0
+  rest = rows.filter(r => at(r.second) >= from)[offset..]
+  (rest.first_items(size), if rest.size > size { "{offset + size}" } else { none })
+}
+
+type Habit = passes_again | asks_again | each_in_turn
+
+test "a backlog in offset pages comes once and in order, however a capped page is got again" {
+  habit = each(Habit.all)
+  log = List.filled_by(7230, index => row("{index}", 1000 + index * 2))
+  var marker = start(), delivered = List<Row>()
+  var fetched = offset_page(log, marker, 1000), capped_batches = 0
+  for _ in 0..15 {
+    (items, token) = fetched
+    batch = page(:oldest_first, marker, items, token, now: 20_000, lookback: 5m, cap: 500)
+    delivered.extend(batch.deliveries.map(each => each.item))
+    marker = batch.marker
+    if not batch.has_more { break }
+
+    is_capped = marker.next_page()?.token != token
+    if is_capped { capped_batches += 1 }
+    keeps = habit is :passes_again or (habit is :each_in_turn and capped_batches % 2 == 1)
+    if not (is_capped and keeps) { fetched = offset_page(log, marker, 1000) }
+  }
+
+  expect delivered.size == 7230
+  expect delivered == log and marker.fetch_from() == at(15_158)
+}
+
 expect "{Stuck { at: at(5) }}"
   == "a full fetch from 1970-01-01T00:00:05.000Z made no progress, and needs a larger limit"
 
