@@ -6,7 +6,47 @@ import ./unseen { Batch, Cap, Fetch, Lookback, Marker, Stuck }
 pub data Row { id: Text, version: Int, time: Moment, body: Text }
 
 // The lookback and the cap may differ each time, and the job may drop its token before any fetch.
-pub data Round { fetch: Fetch<Row>, lookback: Lookback, cap: Cap?, drops_token: Bool }
+pub data Round {
+  fetch: Fetch<Row>,
+  lookback: Lookback,
+  cap: Cap?,
+  drops_token: Bool,
+  // Whether a `Job` that has kept its last fetch passes that again, in place of this one.
+  passes_again: Bool,
+}
+
+// A job, with a record of what it really asked the source for.
+type Job {
+  marker: Marker<Text, Int>,
+  // Where and when the latest first page was asked for.
+  asked_from: Moment,
+  asked_at: Moment,
+  // The last fetch, if its batch said that there's more and no token has been dropped since.
+  kept: Fetch<Row>? = none,
+}
+
+fn Job.new(start: Moment) -> Job {
+  Job { marker: Marker.new(start), asked_from: start, asked_at: start }
+}
+
+// Returns the fetch that the job passes in a round. It's still `kept` unless the source was asked.
+fn Job.next_fetch(edit self, round: Round) -> Fetch<Row> {
+  if round.drops_token { @marker.drop_token() }
+  if round.drops_token or not round.passes_again { @kept = none }
+  if @kept is some(fetch) { return fetch }
+
+  if @marker.next_page() is none {
+    @asked_from = @marker.fetch_from()
+    @asked_at = round.fetch.started_at
+  }
+
+  round.fetch
+}
+
+fn Job.finish(edit self, fetch: Fetch<Row>, batch: Batch<Row, Text, Int>) {
+  @marker = batch.marker
+  @kept = if batch.has_more { fetch } else { none }
+}
 
 fn poll(
   fetch: Fetch<Row>,
@@ -169,6 +209,24 @@ pub fn stays_small(row: Row, start: Moment, rounds: [Round]) -> ProofOnly<Bool> 
   }
 
   proof_only(has_stayed_small)
+}
+
+// Each later page is asked for from the very point that its first page was, whether the job passes
+// a fetch again or asks the source again, on any page and in any mix.
+pub fn pages_are_asked_from_one_point(start: Moment, rounds: [Round]) -> Bool {
+  claim result
+
+  var job = Job.new(start)
+  for round in rounds {
+    invariant job.knows_its_point()
+
+    fetch = job.next_fetch(round)
+    batch = poll(fetch, job.marker, round.lookback, round.cap) catch _ { continue }
+    job.finish(fetch, batch)
+    if job.marker.next_page() is some(page) and page.asked_from != job.asked_from { return false }
+  }
+
+  true
 }
 
 // A row that shows up within the lookback period, and stays, is delivered. After any series of
@@ -450,6 +508,24 @@ fn is_honest(
     or row.time < from
     or asked_at <= shown_at
     or (is_cut_short and may_come_last)
+}
+
+// The marker has the point that the first page was asked from, for as long as it holds a token or
+// could take one from the kept fetch.
+spec fn Job.knows_its_point(self) -> Bool {
+  if @marker.next_page() is some(page) { return page.asked_from == @asked_from }
+  if @kept is some(fetch)
+      and fetch.has_token()
+      and not reaches_back_past(fetch, @marker.fetch_from()) {
+    @marker.fetch_from() == @asked_from
+  } else {
+    true
+  }
+}
+
+// Whether a fetch shows that there's nothing more, even if it has a token.
+spec fn reaches_back_past(fetch: Fetch<Row>, from: Moment) -> Bool {
+  fetch.order is :newest_first and not fetch.may_lack(from, row => row.time)
 }
 
 // The first page was asked for during the current run, and from no later than the marker has

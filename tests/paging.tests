@@ -9,7 +9,11 @@ data Row { id: Int, version: Int, time: Moment, rank: Int }
 
 type Few = Int where 0 <= it <= 6
 
-data Setup { order: Order, lookback_seconds: Few, ignores_from: Bool }
+data Setup { order: Order, lookback_seconds: Few, ignores_from: Bool, has_offsets: Bool }
+
+// Where a page starts. A source with offsets skips some of the rows that the first page's log had,
+// so it has to be asked from the same point each time. Any other goes on after the last row.
+data Place { log_size: Int, offset: Int = 0, after: Row? = none }
 
 // A run of full fetches. `reached` has what its pages reached, once one has had a token.
 data Run { started_at: Moment, reached: List<Moment>? = none }
@@ -22,8 +26,12 @@ type World {
   uses_caps: Bool = false,
   capped_batches: Int = 0,
   log: List<Row> = [],
-  // For each token that the source has given out, the last row before its page.
-  cursors: Map<Text, Row?> = Map(),
+  // The page of each token that the source has given out.
+  places: Map<Text, Place> = Map(),
+  // The point that the source was really asked from, for the latest first page.
+  asked_from: Moment = Moment.epoch(),
+  // The last fetch, if its cap left some out.
+  capped_fetch: Fetch<Row>? = none,
   marker: Marker<Int, Int> = Marker.new(Moment.epoch()),
   delivered: List<Row> = [],
   // What README.md says that the marker holds.
@@ -54,26 +62,39 @@ fn World.sort_key(self, row: Row) -> (Int, Int) {
   }
 }
 
-// The page that the marker asks for, with a new token if there's more. It may hold rows that were
-// written since the first page.
+// The page that the marker asks for, with a new token if there's more. Unless the source has
+// offsets, it may hold rows that were written since the first page.
 fn World.next_fetch(edit self, size: Int) -> Fetch<Row> {
   page = @marker.next_page()
   from = page?.asked_from else @marker.fetch_from()
-  cursor = if page is some(asked) { @cursors[asked.token] } else { none }
+  place = if page is some(asked) { @places[asked.token] } else { Place { log_size: @log.size } }
+  if page is none { @asked_from = from }
 
   var items = @log.filter(row => @setup.ignores_from or row.time >= from)
-  if cursor is some(last) { items.retain(row => @sort_key(row) > @sort_key(last)) }
   items.sort_by(row => @sort_key(row))
+  if @setup.has_offsets {
+    items.retain(row => row.version < place.log_size)
+    items.remove_range(0, place.offset)
+  } else if place.after is some(last) {
+    items.retain(row => @sort_key(row) > @sort_key(last))
+  }
 
   var next_token: Text? = none
   if items.size >= size {
     items.truncate(size)
-    token = "{@cursors.size}"
-    @cursors[token] = if items.last() is some(last) { last } else { cursor }
+    token = "{@places.size}"
+    after = if items.last() is some(last) { last } else { place.after }
+    @places[token] = Place { ..place, offset: place.offset + size, after }
     next_token = token
   }
 
   Fetch { items, started_at: @now, is_full: false, order: @setup.order, next_token }
+}
+
+// Half the time, the job passes a capped fetch again instead of asking the source.
+fn World.kept_or_next_fetch(edit self, size: Int) -> Fetch<Row> {
+  if @capped_fetch is some(kept) and @rng.below(2) == 0 { return kept }
+  @next_fetch(size)
 }
 
 fn World.deliveries_from(self, items: [Row]) -> List<Delivery<Row>> {
@@ -99,6 +120,7 @@ fn World.pass(edit self, fetch: Fetch<Row>) -> Bool {
   due = @deliveries_from(fetch.items)
   expected = due.first_items(cap else due.size)
   is_capped = expected.size < due.size
+  @capped_fetch = if is_capped { fetch } else { none }
   is_last = (not fetch.is_full and fetch.next_token is none)
     or (fetch.order is :newest_first and fetch.items.any(row => row.time < @from))
   can_move = fetch.order is :oldest_first and fetch.items.any(row => row.time > @from)
@@ -152,7 +174,6 @@ fn World.move_on(edit self, fetch: Fetch<Row>, is_last: Bool, can_move: Bool) {
     }
   }
 
-  asked_from = @next_page?.asked_from else @from
   @next_page = none
   if is_last {
     @run = none
@@ -160,7 +181,7 @@ fn World.move_on(edit self, fetch: Fetch<Row>, is_last: Bool, can_move: Bool) {
     return
   }
 
-  if fetch.next_token is some(token) { @next_page = NextPage { token, asked_from } }
+  if fetch.next_token is some(token) { @next_page = NextPage { token, asked_from: @asked_from } }
   if can_move or run.reached is not none { @run = run }
   if can_move { @from = fetch.items[fetch.items.size - 1].time }
 }
@@ -169,6 +190,7 @@ fn World.drop_token(edit self) {
   var marker = copy @marker
   marker.drop_token()
   @next_page = none
+  @capped_fetch = none
   @keep(marker)
 }
 
@@ -184,12 +206,13 @@ fn World.pick(self, fetch: Fetch<Row>, cap: Int?) -> unseen.Batch<Row, Int, Int>
 }
 
 // Follows pages of this size to their end, which takes no more of them than the log fills. A
-// page that's capped is fetched again.
+// page that's capped is fetched or passed again.
 fn World.catch_up(edit self, size: Int) {
   @capped_batches = 0
+  @capped_fetch = none
   var fetches = 0
   while fetches - @capped_batches <= @log.size / size {
-    if not @pass(@next_fetch(size)) { return }
+    if not @pass(@kept_or_next_fetch(size)) { return }
     fetches += 1
   }
 
@@ -210,7 +233,7 @@ test "nothing is missed or repeated, however pages and writes mix" (setup: Setup
           next_token = if world.rng.below(2) == 0 { world.next_page?.token } else { none }
           _ = world.pass(Fetch { ..fetch, is_full: true, next_token })
         }
-        else => _ = world.pass(world.next_fetch(world.rng.below(6)))
+        else => _ = world.pass(world.kept_or_next_fetch(world.rng.below(6)))
       }
     }
 
@@ -222,7 +245,13 @@ test "nothing is missed or repeated, however pages and writes mix" (setup: Setup
 
 test "a source with 30 items a minute and 100 to a page is never stuck, in any order" {
   // This uses only the world's source, so that it can have a longer lookback.
-  setup = Setup { order: each(Order.all), lookback_seconds: 0, ignores_from: false }
+  setup = Setup {
+    order: each(Order.all),
+    lookback_seconds: 0,
+    ignores_from: false,
+    has_offsets: false,
+  }
+
   var world = World { setup, rng: random.new(1) }
   var count = 0
   for minute in 1..=60 {
