@@ -1,10 +1,9 @@
 # Notes
 
 ## Open questions
-- A version that a cap leaves out isn't seen, so I take it that the fetch doesn't count for that
-  version in rule 2, just as a stuck one doesn't. It matters only if the source then dates the version
-  earlier, and later again once it's been delivered and forgotten: it's then repeated. To avoid that,
-  the marker would have to list the whole backlog. Is that acceptable?
+- An earlier release could save a marker whose token has a wrong `asked_from`, and nothing in the marker
+  shows that. Rule 8 holds for it only if the job drops that token, as README.md advises. I don't drop
+  every saved token, since that would change other answers. Is that acceptable?
 
 ## Rules that must always hold
 1. I never miss a version that shows up within the lookback period of its timestamp, as long as the
@@ -18,7 +17,8 @@
    that differs from the one that my marker holds gets me somewhere, even on an empty page.
 5. My marker stays small: it remembers nothing from before the lookback period. That period moves on
    with each fetch, even a full one, unless the fetch is empty or may lack its very first timestamp.
-   Timestamps in the future don't move it.
+   It may also wait while a cap leaves some of a first page with a token out. Timestamps in the future
+   don't move it.
 6. An item can't make me miss others while it's dated in the future, even if the source has stalled.
 7. A fetch that isn't full gives me the same deliveries, in the same order and of the same kinds,
    whether I pass it oldest first, or pass the same list backwards as newest first.
@@ -26,7 +26,8 @@
    anything.
 9. If the source's pages skip nothing that it had when I asked for the first, paging makes me neither
    miss nor repeat a version, whatever shows up between pages, and wherever I pause, save or drop the
-   token.
+   token. That holds whether I pass a capped fetch again or ask the source again, on any page and in
+   any mix.
 10. If each page has a new token, until a last that isn't full, I'm never stuck and I catch up, in any
     order and however many items tie.
 11. If I pass no tokens, my job needs no edit, keeps its saved marker, and gets the same answers as
@@ -35,6 +36,8 @@
 12. A batch never holds more deliveries than its cap.
 13. With no cap, or one that leaves nothing out, I get the same answer and marker as before there were
     caps. If I give no cap, my job needs no edit.
+14. The point that the first page was asked from is the one that I was told to ask from, for the page
+    whose token the marker took.
 
 ## Other rules
 - The caller says when each fetch started, and the lookback period is measured back from the newest
@@ -68,6 +71,7 @@
 - A fetch whose cap leaves deliveries out has to be made again, so it neither begins nor ends a run,
   and isn't yet one of its pages. The marker keeps the token that it held, if any, and not the fetch's.
 - Such a fetch moves the horizon like any other, but to no later than one lookback before its last
-  delivery. The point to fetch from moves only if the horizon passes it.
+  delivery. The point to fetch from moves only if the horizon passes it. Neither moves for a first page
+  with a token, unless it's newest first and reaches back past the point to fetch from.
 - What a cap left out is judged by the marker of the batch that delivers it. So it's new if its item
   has been forgotten by then, and outdated if another version has been re-dated past it.

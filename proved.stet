@@ -157,7 +157,8 @@ fn Row.is_among(self, rows: [Row], since: Moment) -> Bool {
 // The marker stays small, even in a backlog. Unless a fetch may lack its very first timestamp, the
 // marker then remembers nothing from more than one lookback before that fetch's newest item that
 // isn't in the future, or before the run of full fetches began, if that's earlier. If its cap
-// leaves some out, it counts only up to its last delivery.
+// leaves some out, it counts only up to its last delivery, or not at all if it's an oldest-first
+// first page with a token.
 pub fn stays_small(row: Row, start: Moment, rounds: [Round]) -> ProofOnly<Bool> {
   claim result
 
@@ -178,6 +179,10 @@ pub fn stays_small(row: Row, start: Moment, rounds: [Round]) -> ProofOnly<Bool> 
     spec may_lack_first = fetch.may_lack(marker.fetch_from(), other => other.time)
     spec is_forgotten = batch.marker.remembered(key) is none
     spec is_capped = has_left_out(fetch, marker, batch)
+    spec waits = is_capped
+      and fetch.order is :oldest_first
+      and fetch.has_token()
+      and marker.next_page() is none
     spec last = batch.deliveries.size - 1
     spec latest = if is_capped and last >= 0 {
       min(batch.deliveries[last].item.time, started_at)
@@ -196,7 +201,8 @@ pub fn stays_small(row: Row, start: Moment, rounds: [Round]) -> ProofOnly<Bool> 
         or row.is_among(fetched, since: min(other.time, latest) - round.lookback)
     }
 
-    spec has_stayed_small = has_stayed_small and (may_lack_first or is_forgotten or is_recent)
+    spec has_stayed_small =
+      has_stayed_small and (may_lack_first or waits or is_forgotten or is_recent)
     spec run_started_at = if is_capped {
       run_started_at
     } else if batch.has_more {

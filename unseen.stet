@@ -326,8 +326,15 @@ pub fn pick<Item: Copy + Owned, Id: Key + Copy + Owned, Version: Key + Copy + Ow
     }
   }
 
-  // A capped fetch counts only up to its last delivery.
-  claim if is_capped and not may_lack_first {
+  // The marker also stays for a capped first page of an oldest-first source that has more pages.
+  spec begins_pages =
+    fetch.order is :oldest_first and fetch.has_token() and marker.next_page() is none
+  claim if is_capped and begins_pages {
+    result.marker.horizon == marker.horizon and result.marker.fetch_from() == marker.fetch_from()
+  }
+
+  // Any other capped fetch counts only up to its last delivery.
+  claim if is_capped and not may_lack_first and not begins_pages {
     every time: Moment {
       if fetch.has_reached(time, marker, timestamp) {
         every each in result.deliveries {
@@ -446,7 +453,15 @@ pub fn pick<Item: Copy + Owned, Id: Key + Copy + Owned, Version: Key + Copy + Ow
   if has_left_out {
     // The rest have to be fetched again, so the marker keeps its run and its token. The horizon
     // still follows the deliveries, or the marker would come to hold the whole backlog.
-    if covered is not :nothing and reached is some(newest) and deliveries.last() is some(last) {
+    can_move = match covered {
+      :everything => true
+      // A first page may be passed again, and `fetch_from()` is the only record of where it was
+      // asked from until the marker takes its token.
+      :before(_) => token is none or marker.next_page() is not none
+      :nothing => false
+    }
+
+    if can_move and reached is some(newest) and deliveries.last() is some(last) {
       prove every each in deliveries { timestamp(each.item) <= timestamp(last.item) }
       prove every item in fetch.items {
         if marker.is_waiting(item, deliveries, identity, timestamp, version) {

@@ -735,6 +735,20 @@ test "a capped first fetch with no token moves the point to fetch from" {
   expect shown(batch) == "new a1, new b1" and next_step(batch) == "more from 140"
 }
 
+test "the horizon waits for a capped page only if it's the first, and more can follow" {
+  rows = six_rows()
+  first = page(:oldest_first, start(), rows[..3], "3", now: 1000, cap: 2)
+  expect next_step(first) == "more from 0"
+
+  taken = page(:oldest_first, first.marker, rows[..3], "3", now: 1000).marker
+  later = page(:oldest_first, taken, rows[3..], "6", now: 1000, cap: 2)
+  expect next_step(later) == "more from 440, page 3 asked from 0"
+
+  reaching_back = rows[..3].reversed() + [row("z", -1)]
+  expect next_step(page(:newest_first, start(), reaching_back, "4", now: 1000, cap: 2))
+    == "more from 140"
+}
+
 // The page that a marker asks for, from an oldest-first source whose token is an offset.
 fn offset_page(rows: [Row], marker: RowMarker, size: Int) -> (List<Row>, Text?) {
   next = marker.next_page()
@@ -815,6 +829,40 @@ test "a marker that's saved between pages carries on where it was" {
   restored = json.decode<RowMarker>(saved_between_pages)
   expect restored.next_page() == NextPage { token: "A", asked_from: at(0) }
   expect next_step(page(:newest_first, restored, [])) == "done from 130"
+}
+
+// An earlier release saved these for `six_rows`, with a cap of 2. The first is from after one pass
+// of the first page. The second is from after another, and that page was really asked from 0.
+const saved_when_capped =
+  `{"horizon":"1970-01-01T00:02:20.000Z",` + `"seen":[[["b",1],"1970-01-01T00:03:20.000Z"]]}`
+
+const saved_with_wrong_point = `{"horizon":"1970-01-01T00:04:00.000Z",`
+  + `"seen":[[["c",1],"1970-01-01T00:05:00.000Z"]],`
+  + `"sweep":{"started_at":"1970-01-01T00:16:40.000Z","resume_at":"1970-01-01T00:05:00.000Z",`
+  + `"paging":{"reached":"1970-01-01T00:05:00.000Z",`
+  + `"next_page":{"token":"3","asked_from":"1970-01-01T00:02:20.000Z"}}}}`
+
+// Follows the offset pages of `six_rows` to their end, and describes each batch.
+fn rest_of_six_rows(take marker: RowMarker) -> List<Text> {
+  var batches = List<Text>()
+  loop {
+    (items, token) = offset_page(six_rows(), marker, 3)
+    batch = page(:oldest_first, marker, items, token, now: 1000, cap: 2)
+    batches.push(shown(batch))
+    if not batch.has_more { return batches }
+    marker = batch.marker
+  }
+}
+
+test "a marker that an earlier release saved within a capped first page carries on" {
+  restored = json.decode<RowMarker>(saved_when_capped)
+  expect rest_of_six_rows(restored) == ["new c1, new d1", "new e1, new f1"]
+}
+
+test "a marker that an earlier release saved with a wrong point is mended by dropping its token" {
+  restored = json.decode<RowMarker>(saved_with_wrong_point)
+  expect json.encode(restored) == saved_with_wrong_point
+  expect rest_of_six_rows(dropped(restored)) == ["new d1, new e1", "new f1"]
 }
 
 test "dropping a token changes nothing else" {

@@ -97,8 +97,8 @@ fn World.kept_or_next_fetch(edit self, size: Int) -> Fetch<Row> {
   @next_fetch(size)
 }
 
-fn World.deliveries_from(self, items: [Row]) -> List<Delivery<Row>> {
-  var due = items.filter(row => not @delivered.has(row))
+fn World.deliveries_from(self, fetch: Fetch<Row>) -> List<Delivery<Row>> {
+  var due = fetch.items.filter(row => not @delivered.has(row))
   if @setup.order is :newest_first { due.reverse() }
   due.sort_by(row => row.time)
 
@@ -107,7 +107,7 @@ fn World.deliveries_from(self, items: [Row]) -> List<Delivery<Row>> {
     others = @delivered.filter(other => other.id == row.id and other.time >= @horizon)
     is_known = others.size > 0 or deliveries.any(each => each.item.id == row.id)
     kind: Kind = if is_known { :changed } else { :new }
-    is_outdated = others.any(other => row.time < other.time <= @now)
+    is_outdated = others.any(other => row.time < other.time <= fetch.started_at)
     deliveries.push(Delivery { kind, item: row, is_outdated })
   }
 
@@ -117,7 +117,7 @@ fn World.deliveries_from(self, items: [Row]) -> List<Delivery<Row>> {
 // Returns whether there's more.
 fn World.pass(edit self, fetch: Fetch<Row>) -> Bool {
   cap: Int? = if @uses_caps and @rng.below(4) > 0 { 1 + @rng.below(2) } else { none }
-  due = @deliveries_from(fetch.items)
+  due = @deliveries_from(fetch)
   expected = due.first_items(cap else due.size)
   is_capped = expected.size < due.size
   @capped_fetch = if is_capped { fetch } else { none }
@@ -137,7 +137,10 @@ fn World.pass(edit self, fetch: Fetch<Row>) -> Bool {
   @delivered.extend(expected.map(each => each.item))
   if is_capped {
     @capped_batches += 1
-    if is_last or can_move { @move_up_to(fetch, expected[expected.size - 1].item) }
+
+    // The lookback period waits for the rest of a first page whose token the marker will take.
+    waits = not is_last and fetch.next_token is not none and @next_page is none
+    if (is_last or can_move) and not waits { @move_up_to(fetch, expected[expected.size - 1].item) }
   } else {
     @move_on(fetch, is_last, can_move)
   }
@@ -150,9 +153,9 @@ fn World.pass(edit self, fetch: Fetch<Row>) -> Bool {
 // delivery.
 fn World.move_up_to(edit self, fetch: Fetch<Row>, last: Row) {
   for row in @delivered + fetch.items {
-    if row.time <= @now {
-      @horizon =
-        max(@horizon, min(min(row.time, last.time), @run?.started_at else @now) - @lookback())
+    if row.time <= fetch.started_at {
+      latest = min(last.time, @run?.started_at else fetch.started_at)
+      @horizon = max(@horizon, min(row.time, latest) - @lookback())
     }
   }
 
@@ -161,9 +164,9 @@ fn World.move_up_to(edit self, fetch: Fetch<Row>, last: Row) {
 
 fn World.move_on(edit self, fetch: Fetch<Row>, is_last: Bool, can_move: Bool) {
   var reached = @delivered.map(row => row.time)
-  reached.retain(time => time <= @now and fetch.items.any(row => row.time >= time))
+  reached.retain(time => time <= fetch.started_at and fetch.items.any(row => row.time >= time))
 
-  var run = @run else Run { started_at: @now }
+  var run = @run else Run { started_at: fetch.started_at }
   if fetch.next_token is not none or run.reached is not none {
     run.reached = (run.reached else []) + reached
   }
