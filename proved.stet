@@ -238,6 +238,7 @@ pub fn pages_are_asked_from_one_point(start: Moment, rounds: [Round]) -> Bool {
 // A row that shows up within the lookback period, and stays, is delivered. After any series of
 // polls, it takes at most two more that aren't full and have no cap: one to end a run of full
 // fetches, and one to look behind it. Each fetch that starts after `shown_at` can see the row.
+// The series leaves out any round whose source isn't honest, or whose lookback is too short.
 pub fn never_missed(
   row: Row,
   shown_at: Moment,
@@ -246,8 +247,7 @@ pub fn never_missed(
   last_two: [Round; 2],
 ) -> Bool fails Stuck {
   proved require row.time >= start
-  proved require every round in rounds { round.allows_for(row, shown_at) }
-  proved require last_two[0].allows_for(row, shown_at)
+  proved require allows_for(last_two[0].lookback, last_two[0].fetch, row, shown_at)
 
   // These hold all that the source has by then, and are cut down below to what's asked for.
   proved require every round in last_two {
@@ -256,19 +256,20 @@ pub fn never_missed(
 
   claim succeeds and result
 
-  var marker = Marker<Text, Int>.new(start), asked_at = start
+  var job = Job.new(start)
   for round in rounds {
-    invariant will_find(marker, row, shown_at) and is_within_run(marker, asked_at)
+    invariant job.is_on_track(row, shown_at)
 
-    if round.drops_token { marker.drop_token() }
-    if marker.next_page() is none { asked_at = round.fetch.started_at }
-    if not is_honest(round.fetch, marker, asked_at, row, shown_at) { continue }
-    batch = poll(round.fetch, marker, round.lookback, round.cap) catch _ { continue }
+    fetch = job.next_fetch(round)
+    if job.kept is none and not job.is_honest(fetch, row, shown_at) { continue }
+    if not allows_for(round.lookback, fetch, row, shown_at) { continue }
+    batch = poll(fetch, job.marker, round.lookback, round.cap) catch _ { continue }
     if batch.deliveries.any(each => each.item.is_same_version(row)) { return true }
-    proof is_still_sought(round, marker, asked_at, row, shown_at)
-    marker = batch.marker
+    proof is_still_sought(job, fetch, round.lookback, round.cap, row, shown_at)
+    job.finish(fetch, batch)
   }
 
+  var marker = job.marker
   for index, round in last_two {
     invariant will_find(marker, row, shown_at)
     invariant index == 0 or (index == 1 and marker.fetch_from() <= row.time)
@@ -298,20 +299,20 @@ pub fn never_missed_while_there(
 
   claim result
 
-  var marker = Marker<Text, Int>.new(start), asked_at = start, has_caught_up = false
+  var job = Job.new(start), has_caught_up = false
   for round in rounds {
-    invariant will_find(marker, row, shown_at) and is_within_run(marker, asked_at)
-    invariant if has_caught_up { marker.fetch_from() <= row.time }
-    invariant if has_caught_up and marker.next_page() is not none { asked_at > shown_at }
+    invariant job.is_on_track(row, shown_at)
+    invariant if has_caught_up { job.marker.fetch_from() <= row.time }
+    invariant if has_caught_up and (job.marker.next_page() is not none or job.kept is not none) {
+      job.asked_at > shown_at
+    }
 
-    fetch = round.fetch
-    if round.drops_token { marker.drop_token() }
-    if marker.next_page() is none { asked_at = fetch.started_at }
+    fetch = job.next_fetch(round)
 
     // The row has left the source, so nothing more is promised.
-    if not is_honest(fetch, marker, asked_at, row, shown_at) { return true }
+    if job.kept is none and not job.is_honest(fetch, row, shown_at) { return true }
 
-    batch = poll(fetch, marker, round.lookback, round.cap) catch _ {
+    batch = poll(fetch, job.marker, round.lookback, round.cap) catch _ {
       if fetch.items.has(row) { return false }
       continue
     }
@@ -325,9 +326,9 @@ pub fn never_missed_while_there(
     has_caught_up = has_shown_up and (has_caught_up or not batch.has_more)
 
     // A lookback that's too short for the row ends the promise too.
-    if not round.allows_for(row, shown_at) { return true }
-    proof is_still_sought(round, marker, asked_at, row, shown_at)
-    marker = batch.marker
+    if not allows_for(round.lookback, fetch, row, shown_at) { return true }
+    proof is_still_sought(job, fetch, round.lookback, round.cap, row, shown_at)
+    job.finish(fetch, batch)
   }
 
   true
@@ -433,38 +434,39 @@ pub fn catches_up(
 
 // A poll that doesn't deliver a row leaves it to be found, whether or not its cap left the row out.
 proof fn is_still_sought(
-  round: Round,
-  marker: Marker<Text, Int>,
-  asked_at: Moment,
+  job: Job,
+  fetch: Fetch<Row>,
+  lookback: Lookback,
+  cap: Cap?,
   row: Row,
   shown_at: Moment,
 ) {
-  require will_find(marker, row, shown_at), is_within_run(marker, asked_at)
-  require if marker.next_page() is none { asked_at == round.fetch.started_at }
-  require is_honest(round.fetch, marker, asked_at, row, shown_at), round.allows_for(row, shown_at)
-  require poll(round.fetch, marker, round.lookback, round.cap) succeeds
+  spec marker = job.marker
 
-  spec batch = poll(round.fetch, marker, round.lookback, round.cap)
+  require will_find(marker, row, shown_at), job.may_pass(fetch, row, shown_at)
+  require allows_for(lookback, fetch, row, shown_at), poll(fetch, marker, lookback, cap) succeeds
+
+  spec batch = poll(fetch, marker, lookback, cap)
 
   require not batch.deliveries.any(each => each.item.is_same_version(row))
 
   claim will_find(batch.marker, row, shown_at)
-  claim if marker.fetch_from() <= row.time and asked_at > shown_at {
+  claim if marker.fetch_from() <= row.time and job.asked_at > shown_at {
     batch.marker.fetch_from() <= row.time
   }
 
-  prove if round.fetch.items.has(row) {
+  prove if fetch.items.has(row) {
     marker.is_waiting(
       row,
       batch.deliveries,
       each => each.id,
       each => each.time,
       each => each.version,
-    ) and has_left_out(round.fetch, marker, batch)
+    ) and has_left_out(fetch, marker, batch)
   }
 
   prove batch.marker.remembered((row.id, row.version)) is none
-  prove batch.marker.horizon <= row.time by { cases round.fetch.items.has(row) }
+  prove batch.marker.horizon <= row.time by { cases fetch.items.has(row) }
 }
 
 spec fn has_left_out(
@@ -488,21 +490,17 @@ fn Round.ran_out_of_room(self, batch: Batch<Row, Text, Int>) -> Bool {
 
 // Whether the lookback is long enough for how late the row is, or has been so far. So a poll from
 // before the row's timestamp may have any lookback.
-fn Round.allows_for(self, row: Row, shown_at: Moment) -> Bool {
-  min(@fetch.started_at, shown_at) - row.time <= @lookback
+fn allows_for(lookback: Lookback, fetch: Fetch<Row>, row: Row, shown_at: Moment) -> Bool {
+  min(fetch.started_at, shown_at) - row.time <= lookback
 }
 
 // All that's assumed of a source that has a row, and hasn't returned it yet. It leaves the row out
 // only if it wasn't asked for, may not have shown up by `asked_at`, when the first page was asked
 // for, or would have come after the size limit or on a later page.
-fn is_honest(
-  fetch: Fetch<Row>,
-  marker: Marker<Text, Int>,
-  asked_at: Moment,
-  row: Row,
-  shown_at: Moment,
-) -> Bool {
-  from = marker.next_page()?.asked_from else marker.fetch_from()
+fn Job.is_honest(self, fetch: Fetch<Row>, row: Row, shown_at: Moment) -> Bool {
+  // A token may lead anywhere if it's sent with another point than its first page was.
+  if @marker.next_page() is some(page) and page.asked_from != @asked_from { return true }
+
   is_cut_short = fetch.is_full or (fetch.next_token is some(token) and token.size > 0)
   may_come_last = match fetch.order {
     :oldest_first => fetch.items.all(other => other.time <= row.time)
@@ -511,8 +509,8 @@ fn is_honest(
   }
 
   fetch.items.has(row)
-    or row.time < from
-    or asked_at <= shown_at
+    or row.time < @asked_from
+    or @asked_at <= shown_at
     or (is_cut_short and may_come_last)
 }
 
@@ -534,15 +532,25 @@ spec fn reaches_back_past(fetch: Fetch<Row>, from: Moment) -> Bool {
   fetch.order is :newest_first and not fetch.may_lack(from, row => row.time)
 }
 
-// The first page was asked for during the current run, and from no later than the marker has
-// reached.
-spec fn is_within_run(marker: Marker<Text, Int>, asked_at: Moment) -> Bool {
-  if marker.next_page() is some(page) {
-    page.asked_from <= marker.fetch_from()
-      and every now: Moment { marker.sweep_start(now) <= asked_at }
-  } else {
-    true
-  }
+// The first page was asked for during a run of pages that's still under way.
+spec fn Job.is_within_run(self) -> Bool {
+  @marker.is_paging() and every now: Moment { @marker.sweep_start(now) <= @asked_at }
+}
+
+// A fetch answers the job's latest request, which was from no later than the marker has reached.
+spec fn Job.may_pass(self, fetch: Fetch<Row>, row: Row, shown_at: Moment) -> Bool {
+  @knows_its_point()
+    and @is_honest(fetch, row, shown_at)
+    and @asked_from <= @marker.fetch_from()
+    and (fetch.started_at == @asked_at or @is_within_run())
+}
+
+// The row will be found, whether the job asks for its next page or passes its kept fetch again.
+spec fn Job.is_on_track(self, row: Row, shown_at: Moment) -> Bool {
+  will_find(@marker, row, shown_at)
+    and @knows_its_point()
+    and (@marker.next_page() is none or (@asked_from <= @marker.fetch_from() and @is_within_run()))
+    and if @kept is some(fetch) { @may_pass(fetch, row, shown_at) } else { true }
 }
 
 // The row is unseen, and either the next fetch asks for it, or it's behind a sweep that began
