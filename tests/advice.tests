@@ -1,0 +1,113 @@
+// Each limit that README.md gives advice on is shown here, and then a job that follows the advice.
+import random
+import unseen { Batch, Fetch, Marker, Order, Stuck }
+
+data Row { id: Text, second: Int, version: Int }
+
+fn at(second: Int) -> Moment { Moment.from_seconds(second) }
+fn row(id: Str, second: Int, version: Int = 1) -> Row { Row { id, second, version } }
+
+type Job {
+  order: Order = :oldest_first,
+  lookback: Duration = 1m,
+  now: Int = 1000,
+  marker: Marker<Text, Int> = Marker.new(Moment.epoch()),
+  delivered: List<Row> = [],
+}
+
+fn Job.pass(
+  edit self,
+  items: List<Row>,
+  is_full: Bool = false,
+  next_token: Text? = none,
+) -> Batch<Row, Text, Int> {
+  fetch = Fetch { items, started_at: at(@now), is_full, order: @order, next_token }
+  batch = unseen.pick(fetch, @marker, @lookback, r => r.id, r => at(r.second), r => r.version)
+  @marker = batch.marker
+  @delivered.extend(batch.deliveries.map(each => each.item))
+  batch
+}
+
+// Describes a batch, as in "new a1, changed b2 (outdated); more from 100".
+fn shown(batch: Batch<Row, Text, Int>) -> Text {
+  deliveries = batch.deliveries.map(each => {
+    note = if each.is_outdated { " (outdated)" } else { "" }
+    "{each.kind.name} {each.item.id}{each.item.version}{note}"
+  })
+
+  state = if batch.has_more { "more" } else { "done" }
+  "{deliveries.join(", ")}; {state} from {batch.marker.fetch_from().seconds()}"
+}
+
+fn Job.has_no_repeats(self) -> Bool {
+  Set.of(@delivered.map(r => (r.id, r.version))).size == @delivered.size
+}
+
+fn oldest_first(rows: [Row], from: Moment) -> List<Row> {
+  rows.filter(r => at(r.second) >= from).sorted_by(r => r.second)
+}
+
+// An edit between numbered pages.
+
+fn six_rows() -> List<Row> {
+  List.filled_by(6, index => row("abcdef"[index..index + 1], (index + 1) * 100))
+}
+
+// Asks for the first page from the point to fetch from, and passes it with no token.
+fn Job.pass_first_page(edit self, rows: [Row], size: Int) -> Batch<Row, Text, Int> {
+  items = copy oldest_first(rows, @marker.fetch_from()).first_items(size)
+  @pass(items, is_full: items.size >= size)
+}
+
+test "an edit between numbered pages loses another item" {
+  var job = Job {}, rows = six_rows()
+  _ = job.pass(rows[..3], next_token: "3")
+  rows[0] = row("a", 1000, version: 2)
+  expect shown(job.pass(oldest_first(rows, at(0))[3..])) == "new e1, new f1, new a2; done from 940"
+}
+
+test "a job that only asks for first pages gets that item" {
+  var job = Job {}, rows = six_rows()
+  expect shown(job.pass_first_page(rows, 3)) == "new a1, new b1, new c1; more from 300"
+  rows[0] = row("a", 1000, version: 2)
+  expect shown(job.pass_first_page(rows, 3)) == "new d1, new e1; more from 500"
+  expect shown(job.pass_first_page(rows, 3)) == "new f1, new a2; more from 1000"
+  expect shown(job.pass_first_page(rows, 3)) == "; done from 940"
+}
+
+test "it gets every row, whatever is edited or deleted between its pages" (seed: u32) {
+  var rng = random.new(Int(seed)), job = Job {}
+
+  // Pairs of rows tie, which is fewer than a page holds.
+  var rows = List.filled_by(20, index => row("{index}", index / 2 * 100))
+  for _ in 0..15 {
+    _ = job.pass_first_page(rows, 3)
+    job.now += 1 + rng.below(100)
+    index = rng.below(rows.size)
+    if rng.below(3) == 0 {
+      _ = rows.remove(index)
+    } else {
+      rows[index] = row(rows[index].id, job.now, rows[index].version + 1)
+    }
+  }
+
+  while job.pass_first_page(rows, 3).has_more {}
+  expect rows.all(r => job.delivered.has(r)) and job.has_no_repeats()
+}
+
+test "it's stuck when a page's worth of items tie, until it has a larger page or takes a token" {
+  ties = each(3, 4)
+  rows = List.filled_by(ties, index => row("{index}", 100)) + [row("later", 200)]
+  var job = Job {}
+  _ = job.pass_first_page(rows, 3)
+  expect job.pass_first_page(rows, 3) fails Stuck { at: at(100) }
+
+  if each(true, false) {
+    _ = job.pass_first_page(rows, ties + 1)
+  } else {
+    _ = job.pass(rows[..3], next_token: "3")
+    _ = job.pass(rows[3..])
+  }
+
+  expect job.delivered == rows
+}
