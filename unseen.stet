@@ -71,7 +71,7 @@ pub data Fetch<Item: Owned> {
   is_full: Bool,
   order: Order,
   // The source's token for its next page. A fetch that has one counts as full. An empty one counts
-  // as none.
+  // as none. Pass none for a page that marks the end, even if the source gave it one.
   next_token: Text? = none,
 }
 

@@ -111,3 +111,57 @@ test "it's stuck when a page's worth of items tie, until it has a larger page or
 
   expect job.delivered == rows
 }
+
+// A source with a token on every page.
+
+test "an empty page with the same token is stuck, and ends the pages if it's passed with none" {
+  var job = Job { now: 210 }
+  expect shown(job.pass([row("a", 100), row("b", 200)], next_token: "A"))
+    == "new a1, new b1; more from 200"
+  expect job.pass([], next_token: "A") fails Stuck { at: at(200) }
+  expect shown(job.pass([])) == "; done from 140"
+
+  job.now = 270
+  expect shown(job.pass([row("c", 190), row("b", 200)])) == "new c1; done from 140"
+}
+
+// Polls a source that gives two rows to a page, and ends with an empty page and the same token.
+fn Job.poll_to_empty_page(edit self, rows: [Row], follows_advice: Bool) {
+  loop {
+    next = @marker.next_page()
+    offset = next?.token.to_int() else 0
+    rest = oldest_first(rows, next?.asked_from else @marker.fetch_from())[offset..]
+    items = copy rest.first_items(2)
+    token = "{offset + items.size}"
+
+    is_end = items.is_empty() and token == next?.token
+    batch = @pass(items, next_token: if is_end and follows_advice { none } else { token })
+    if not batch.has_more { return }
+  }
+}
+
+test "a job that's stuck at every end misses a late arrival, until it follows the advice" {
+  var job = Job { now: 210 }, rows: List<Row> = [row("a", 100), row("b", 200)]
+  for minute in 0..5 {
+    expect job.poll_to_empty_page(rows, follows_advice: false) fails Stuck { .. }
+    job.marker.drop_token()
+    job.now += 60
+    rows.push(if minute == 0 { row("late", 190) } else { row("{minute}", job.now) })
+  }
+
+  expect not job.delivered.has(row("late", 190))
+  for _ in 0..2 { job.poll_to_empty_page(rows, follows_advice: true) }
+  expect job.delivered.sorted_by(r => r.second) == oldest_first(rows, at(0))
+}
+
+test "a job that passes no token for the end is never stuck, and gets each late arrival" (
+  seed: u32,
+) {
+  var rng = random.new(Int(seed)), job = Job {}, rows = List<Row>()
+  for _ in 0..20 {
+    job.now += rng.below(90)
+    for _ in 0..rng.below(4) { rows.push(row("{rows.size}", job.now - rng.below(61))) }
+    job.poll_to_empty_page(rows, follows_advice: true)
+    expect job.delivered.sorted_by(r => r.id) == rows.sorted_by(r => r.id)
+  }
+}
