@@ -85,7 +85,8 @@ pub type Kind = new | changed
 pub data Delivery<Item: Owned> {
   kind: Kind,
   item: Item,
-  // Whether an earlier batch had a newer version of the item, which this one mustn't replace.
+  // Whether an earlier batch had a version of the item with a later timestamp. That needn't be the
+  // later edit, so if versions have an order, compare those instead.
   is_outdated: Bool = false,
 }
 

@@ -8,7 +8,8 @@ data Page { posts: List<Post>, next_token: Text? }
 data TokenExpired {}
 
 // Handles all that's new since the marker in `saved`, which stands for a file or a database row.
-fn poll(edit feed: Feed, edit saved: Text) {
+// `stored` stands for a table of posts.
+fn poll(edit feed: Feed, edit saved: Text, edit stored: Map<Text, Post>) {
   var marker = json.decode<Marker<Text, Int>>(saved), has_started_again = false
   loop {
     started_at = feed.now  // A real job reads Clock.now() here, before each page.
@@ -45,7 +46,11 @@ fn poll(edit feed: Feed, edit saved: Text) {
     }
 
     for each in batch.deliveries {
-      if not each.is_outdated { Console.print("store {each.item.id}{each.item.revision}") }
+      // Revisions have an order, which is a surer guide than `is_outdated`.
+      post = each.item
+      if stored.get(post.id) is some(other) and other.revision > post.revision { continue }
+      stored[post.id] = post
+      Console.print("store {post.id}{post.revision}")
     }
 
     marker = batch.marker
@@ -90,6 +95,6 @@ fn sample_feed() -> Feed {
 
 fn main() {
   var feed = Feed { ..sample_feed(), expires_at: [3] }
-  var saved = json.encode(Marker<Text, Int>.new(Moment.epoch()))
-  poll(edit feed, edit saved)
+  var saved = json.encode(Marker<Text, Int>.new(Moment.epoch())), stored = Map<Text, Post>()
+  poll(edit feed, edit saved, edit stored)
 }

@@ -165,3 +165,38 @@ test "a job that passes no token for the end is never stuck, and gets each late 
     expect job.delivered.sorted_by(r => r.id) == rows.sorted_by(r => r.id)
   }
 }
+
+// A latest edit that's marked outdated.
+
+test "the latest edit is outdated if it has an earlier timestamp" {
+  var job = Job {}
+  expect shown(job.pass([row("a", 101)])) == "new a1; done from 41"
+  expect shown(job.pass([row("a", 100, version: 2), row("a", 101)]))
+    == "changed a2 (outdated); done from 41"
+}
+
+test "a job that compares versions stores each item's latest, however the edits are dated" (
+  seed: u32,
+  order: Order,
+) {
+  var rng = random.new(Int(seed)), job = Job { order }
+  var log = List<Row>(), latest = Map<Text, Int>(), stored = Map<Text, Int>()
+  for _ in 0..20 {
+    job.now += rng.below(30)
+    for _ in 0..rng.below(4) {
+      // An edit is dated up to a lookback early, or wrongly in the future.
+      id = "{rng.below(3)}"
+      latest[id] = log.size
+      log.push(row(id, job.now + 20 - rng.below(81), version: log.size))
+    }
+
+    var items = oldest_first(log, job.marker.fetch_from())
+    if order is :newest_first { items.reverse() }
+    for each in job.pass(items).deliveries {
+      if stored.get(each.item.id) is some(newer) and newer > each.item.version { continue }
+      stored[each.item.id] = each.item.version
+    }
+
+    expect stored == latest
+  }
+}
