@@ -106,7 +106,8 @@ pub data Batch<Item: Owned, Id: Key + Copy + Owned, Version: Key + Copy + Owned>
 
 // A full fetch held nothing unseen, and gave neither a later point to fetch from nor a new token,
 // so repeating it won't help. The previous marker is still good: fetch from `at` again, with a
-// larger limit.
+// larger limit. If the source holds only its latest items, pass the same fetch once more as not
+// full instead, which gives up on whatever was cut off.
 pub data Stuck { at: Moment }
 
 Stuck is Shown {

@@ -200,3 +200,64 @@ test "a job that compares versions stores each item's latest, however the edits 
     expect stored == latest
   }
 }
+
+// A feed that holds only its latest items.
+
+test "a stuck fetch that's passed again as not full delivers nothing, and frees the marker" {
+  var job = Job { order: :newest_first, now: 110 }
+  expect shown(job.pass([row("a", 100)])) == "new a1; done from 40"
+
+  job.now = 510
+  items: List<Row> = [row("d", 500), row("c", 400), row("b", 300)]
+  expect shown(job.pass(items, is_full: true)) == "new b1, new c1, new d1; more from 40"
+  expect job.pass(items, is_full: true) fails Stuck { at: at(40) }
+  expect shown(job.pass(items)) == "; done from 440"
+
+  job.now = 610
+  batch = job.pass([row("e", 600), row("d", 500), row("c", 400)], is_full: true)
+  expect shown(batch) == "new e1; done from 540" and batch.too_old == 1
+}
+
+// Polls a feed of the latest 20 items, which gains one a minute.
+fn Job.poll_feed(edit self, minute: Int, follows_advice: Bool) {
+  @now = minute * 60
+  items = List.filled_by(min(20, minute + 1), age => row("{minute - age}", (minute - age) * 60))
+  loop {
+    batch = @pass(items, is_full: items.size == 20) catch stuck {
+      if not follows_advice { fail stuck }
+      @pass(items, is_full: false)
+    }
+
+    if not batch.has_more { return }
+  }
+}
+
+test "one outage leaves a feed stuck at every poll, until the job follows the advice once" {
+  var job = Job { order: :newest_first, lookback: 5m }
+  for minute in 0..=30 { job.poll_feed(minute, follows_advice: false) }
+  for minute in 45..100 {
+    expect job.poll_feed(minute, follows_advice: false) fails Stuck { at: at(25 * 60) }
+  }
+
+  job.poll_feed(100, follows_advice: true)
+  for minute in 101..=120 { job.poll_feed(minute, follows_advice: false) }
+  expect job.delivered.map(r => r.second / 60) == List.filled_by(121, minute => minute)
+}
+
+// Some outages outlast the feed, and some lookbacks do.
+type Minutes = Int where 1 <= it <= 30
+
+test "a job that follows the advice loses just what left the feed, with a marker that stays small" (
+  gaps: [Minutes; 8],
+  lookback_minutes: Minutes,
+) {
+  var job = Job { order: :newest_first, lookback: lookback_minutes * 1m }
+  var minute = 0, expected = List<Int>()
+  for gap in gaps {
+    minute += gap
+    job.poll_feed(minute, follows_advice: true)
+    for held in max(0, minute - 19)..=minute { _ = expected.push_unique(held) }
+    expect job.delivered.map(r => r.second / 60) == expected
+    expect job.marker.horizon == at(max(0, minute - lookback_minutes) * 60)
+  }
+}
