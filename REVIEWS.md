@@ -1,5 +1,7 @@
 # Reviews
 
+Each review is of the code at the time. The bug that the first two name has since been fixed.
+
 ## 2027-01-08, after caps were added
 
 "a2@100" is version 2 of item a, at second 100.
