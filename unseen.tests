@@ -1,75 +1,7 @@
 import json
 import sim
 import tasks
-
-data Row { id: Text, second: Int, version: Int }
-
-type RowMarker = Marker<Text, Int>
-type RowBatch = Batch<Row, Text, Int>
-
-fn at(second: Int) -> Moment { Moment.from_seconds(second) }
-fn row(id: Str, second: Int, version: Int = 1) -> Row { Row { id, second, version } }
-fn start() -> RowMarker { Marker.new(at(0)) }
-
-// `full` says that the fetch hit its size limit, at a source with that order.
-fn poll(
-  marker: RowMarker,
-  items: List<Row>,
-  now: Int = 1000,
-  lookback: Lookback = 10s,
-  full: Order? = none,
-) -> RowBatch {
-  order = full else :unordered
-  fetch = Fetch { items, started_at: at(now), is_full: full is not none, order }
-  pick(fetch, marker, lookback, r => r.id, r => at(r.second), r => r.version)
-}
-
-// A poll at second 110 of a source with this order, with a minute's lookback.
-fn poll_in(order: Order, marker: RowMarker, items: List<Row>, is_full: Bool = false) -> RowBatch {
-  fetch = Fetch { items, started_at: at(110), is_full, order }
-  pick(fetch, marker, 1m, r => r.id, r => at(r.second), r => r.version)
-}
-
-// A page of a source with this order, with a minute's lookback. Its marker has to survive being
-// saved.
-fn page(
-  order: Order,
-  marker: RowMarker,
-  items: List<Row>,
-  next_token: Text? = none,
-  now: Int = 200,
-  is_full: Bool = false,
-  lookback: Lookback = 1m,
-  cap: Cap? = none,
-) -> RowBatch {
-  fetch = Fetch { items, started_at: at(now), is_full, order, next_token }
-  batch = pick(fetch, marker, lookback, r => r.id, r => at(r.second), r => r.version, cap)
-  expect json.decode<RowMarker>(json.encode(batch.marker)) == batch.marker
-  batch
-}
-
-fn dropped(take marker: RowMarker) -> RowMarker {
-  marker.drop_token()
-  marker
-}
-
-// Describes what to fetch next, as in "more from 100, page A asked from 0" or "done from 130".
-fn next_step(batch: RowBatch) -> Text {
-  state = if batch.has_more { "more" } else { "done" }
-  note = batch.marker.next_page()
-    .map(next => ", page {next.token} asked from {next.asked_from.seconds()}")
-  "{state} from {batch.marker.fetch_from().seconds()}{note else ""}"
-}
-
-// Describes the deliveries, as in "new a2, changed a3, changed a1 (outdated)".
-fn shown(batch: RowBatch) -> Text {
-  batch.deliveries
-    .map(each => {
-      note = if each.is_outdated { " (outdated)" } else { "" }
-      "{each.kind.name} {each.item.id}{each.item.version}{note}"
-    })
-    .join(", ")
-}
+import ./tests/helpers { Row, RowMarker, at, dropped, next_step, poll, row, shown, six_rows, start }
 
 test "overlapping fetches deliver each item once" {
   first = poll(start(), [row("a", 1), row("b", 2)])
@@ -96,10 +28,11 @@ test "a version is outdated by the latest that's remembered of its own item" {
 }
 
 test "a future version outdates nothing until the clock reaches it, and hides none that does" {
-  first = poll(start(), [row("a", 5), row("a", 900, version: 2)], now: 10)
+  first = poll(start(), [row("a", 5), row("a", 900, version: 2)], now: 10, lookback: 10s)
   items: List<Row> = [row("a", 4, version: 3), row("a", 6, version: 4)]
-  expect shown(poll(first.marker, items, now: 899)) == "changed a3 (outdated), changed a4"
-  expect shown(poll(first.marker, items, now: 900))
+  expect shown(poll(first.marker, items, now: 899, lookback: 10s))
+    == "changed a3 (outdated), changed a4"
+  expect shown(poll(first.marker, items, now: 900, lookback: 10s))
     == "changed a3 (outdated), changed a4 (outdated)"
 }
 
@@ -134,46 +67,46 @@ test "an edit that's undone is delivered only if its version includes the timest
 test "a log's ties are delivered oldest first, whichever way round it's listed" {
   log: List<Row> = [row("b", 99), row("a", 100), row("a", 100, version: 2), row("c", 101)]
   order = each(Order.oldest_first, Order.newest_first)
-  batch = poll_in(order, start(), if order is :newest_first { log.reversed() } else { log })
+  batch = poll(start(), if order is :newest_first { log.reversed() } else { log }, order)
   expect shown(batch) == "new b1, new a1, changed a2, new c1"
   expect batch.marker.fetch_from() == at(41)
 }
 
 test "an unordered source's ties keep the order that they were fetched in" {
   items: List<Row> = [row("a", 100, version: 2), row("b", 99), row("a", 100)]
-  expect shown(poll_in(:unordered, start(), items)) == "new b1, new a2, changed a1"
+  expect shown(poll(start(), items, :unordered)) == "new b1, new a2, changed a1"
 }
 
 test "two versions that tie in a full fetch are turned round only if it's newest first" {
   order = each(Order.all)
-  batch = poll(start(), [row("a", 5, version: 2), row("a", 5)], full: order)
+  batch = poll(start(), [row("a", 5, version: 2), row("a", 5)], order, is_full: true)
   expect shown(batch)
     == if order is :newest_first { "new a1, changed a2" } else { "new a2, changed a1" }
 }
 
 test "a full fetch of newest-first ties is turned round, holds the marker and then is stuck" {
   ties: List<Row> = [row("z", 100), row("y", 100), row("x", 100)]
-  first = poll_in(:newest_first, start(), ties, is_full: true)
+  first = poll(start(), ties, :newest_first, is_full: true)
   expect shown(first) == "new x1, new y1, new z1"
   expect first.has_more and first.marker.fetch_from() == at(0)
-  expect poll_in(:newest_first, first.marker, ties, is_full: true) fails Stuck { at: at(0) }
+  expect poll(first.marker, ties, :newest_first, is_full: true) fails Stuck { at: at(0) }
 }
 
 test "newest-first edits that tie with a delivered version come oldest first" {
-  first = poll_in(:newest_first, start(), [row("a", 100)])
+  first = poll(start(), [row("a", 100)], :newest_first)
   expect shown(first) == "new a1"
   items = [3, 2, 1].map(version => row("a", 100, version))
-  expect shown(poll_in(:newest_first, first.marker, items)) == "changed a2, changed a3"
+  expect shown(poll(first.marker, items, :newest_first)) == "changed a2, changed a3"
 }
 
 test "ties go by the stated order, even if the fetch isn't in it" {
   items: List<Row> = [row("p", 90), row("r", 100), row("q", 100), row("o", 90)]
-  expect shown(poll_in(:newest_first, start(), items)) == "new o1, new p1, new q1, new r1"
+  expect shown(poll(start(), items, :newest_first)) == "new o1, new p1, new q1, new r1"
 }
 
 test "a version that's listed twice among newest-first ties takes its older place" {
   items = ["b", "c", "b", "a"].map(id => row(id, 100))
-  expect shown(poll_in(:newest_first, start(), items)) == "new a1, new b1, new c1"
+  expect shown(poll(start(), items, :newest_first)) == "new a1, new b1, new c1"
 }
 
 test "an unsorted fetch with repeats is delivered oldest first, once each" {
@@ -186,88 +119,94 @@ test "the start is included, and what's before it isn't" {
 }
 
 test "a late arrival is delivered up to the very edge of the lookback period" {
-  first = poll(start(), [row("a", 50)])
+  first = poll(start(), [row("a", 50)], lookback: 10s)
   expect first.marker.fetch_from() == at(40)
-  second = poll(first.marker, [row("b", 39), row("c", 40), row("a", 50)])
+  second = poll(first.marker, [row("b", 39), row("c", 40), row("a", 50)], lookback: 10s)
   expect shown(second) == "new c1" and second.too_old == 1
 }
 
 test "what leaves the lookback period is forgotten, and isn't delivered again" {
   items: List<Row> = [row("a", 39), row("b", 40), row("c", 50)]
-  first = poll(start(), items)
+  first = poll(start(), items, lookback: 10s)
   expect first.marker.seen.keys().map(key => key.0) == ["b", "c"]
-  expect shown(poll(first.marker, items)) == ""
+  expect shown(poll(first.marker, items, lookback: 10s)) == ""
 }
 
 test "an edit to a forgotten item is delivered as new" {
-  first = poll(start(), [row("a", 5), row("b", 50)])
-  expect shown(poll(first.marker, [row("b", 50), row("a", 51, version: 2)])) == "new a2"
+  first = poll(start(), [row("a", 5), row("b", 50)], lookback: 10s)
+  expect shown(poll(first.marker, [row("b", 50), row("a", 51, version: 2)], lookback: 10s))
+    == "new a2"
 }
 
 test "a version is remembered by the latest timestamp that it was seen with" {
   var marker = start()
-  for second in [5, 14, 5] { marker = poll(marker, [row("a", second)]).marker }
-  marker = poll(marker, [row("b", 20)]).marker
-  expect shown(poll(marker, [row("a", 14), row("b", 20)])) == ""
+  for second in [5, 14, 5] {
+    marker = poll(marker, [row("a", second)], lookback: 10s).marker
+  }
+
+  marker = poll(marker, [row("b", 20)], lookback: 10s).marker
+  expect shown(poll(marker, [row("a", 14), row("b", 20)], lookback: 10s)) == ""
 }
 
 test "a re-dated version is repeated if it's forgotten before its new timestamp is fetched" {
-  first = poll(start(), [row("a", 5)], now: 5)
+  first = poll(start(), [row("a", 5)], now: 5, lookback: 10s)
 
   // The source has re-dated a to 55 by now, but the size limit cuts it off.
-  second = poll(first.marker, [row("b", 20), row("c", 50)], now: 60, full: :oldest_first)
-  third = poll(second.marker, [row("c", 50), row("a", 55)], now: 60)
+  items: List<Row> = [row("b", 20), row("c", 50)]
+  second = poll(first.marker, items, :oldest_first, is_full: true, now: 60, lookback: 10s)
+  third = poll(second.marker, [row("c", 50), row("a", 55)], now: 60, lookback: 10s)
   expect shown(third) == "new a1"
-  expect shown(poll(third.marker, [row("c", 50), row("a", 55)], now: 61)) == ""
+  expect shown(poll(third.marker, [row("c", 50), row("a", 55)], now: 61, lookback: 10s)) == ""
 }
 
 test "a re-dated version isn't repeated if it's fetched before the horizon passes it" {
-  first = poll(start(), [row("a", 5)], now: 5)
+  first = poll(start(), [row("a", 5)], now: 5, lookback: 10s)
   items: List<Row> = [row("b", 20), row("c", 50), row("a", 55)]
-  second = poll(first.marker, items, now: 60)
+  second = poll(first.marker, items, now: 60, lookback: 10s)
   expect shown(second) == "new b1, new c1"
-  expect shown(poll(second.marker, items, now: 61)) == ""
+  expect shown(poll(second.marker, items, now: 61, lookback: 10s)) == ""
 }
 
 test "a new timestamp isn't remembered from a fetch that's stuck" {
-  first = poll(start(), [row("a", 5)], now: 5)
-  expect poll(first.marker, [row("a", 55)], now: 60, full: :unordered) fails Stuck { at: at(0) }
-  second = poll(first.marker, [row("c", 50)], now: 60)
-  expect shown(poll(second.marker, [row("a", 55)], now: 61)) == "new a1"
+  first = poll(start(), [row("a", 5)], now: 5, lookback: 10s)
+  redated: List<Row> = [row("a", 55)]
+  expect poll(first.marker, redated, is_full: true, now: 60) fails Stuck { at: at(0) }
+  second = poll(first.marker, [row("c", 50)], now: 60, lookback: 10s)
+  expect shown(poll(second.marker, redated, now: 61, lookback: 10s)) == "new a1"
 }
 
 test "an item that's dated in the future is delivered once, and hides no others" {
   future = row("z", 4_000_000_000)
-  first = poll(start(), [future], now: 100)
+  first = poll(start(), [future], now: 100, lookback: 10s)
   expect shown(first) == "new z1" and first.marker.fetch_from() == at(0)
-  expect shown(poll(first.marker, [row("a", 95), future], now: 160)) == "new a1"
+  expect shown(poll(first.marker, [row("a", 95), future], now: 160, lookback: 10s)) == "new a1"
 }
 
 test "the marker waits for a source that has stalled" {
-  first = poll(start(), [row("a", 50)], now: 50)
-  expect poll(first.marker, [row("a", 50)], now: 9000).marker == first.marker
-  expect poll(first.marker, [], now: 9000).marker == first.marker
+  first = poll(start(), [row("a", 50)], now: 50, lookback: 10s)
+  expect poll(first.marker, [row("a", 50)], now: 9000, lookback: 10s).marker == first.marker
+  expect poll(first.marker, [], now: 9000, lookback: 10s).marker == first.marker
 }
 
 test "a future item doesn't end the wait for a source that has stalled" {
   items: List<Row> = [row("a", 50), row("z", 4_000_000_000)]
-  first = poll(start(), items, now: 50)
-  second = poll(first.marker, items, now: 9000)
+  first = poll(start(), items, now: 50, lookback: 10s)
+  second = poll(first.marker, items, now: 9000, lookback: 10s)
   expect second.marker.fetch_from() == at(40)
-  expect shown(poll(second.marker, items + [row("b", 51)], now: 9060)) == "new b1"
+  expect shown(poll(second.marker, items + [row("b", 51)], now: 9060, lookback: 10s)) == "new b1"
 }
 
 test "a future item counts like any other once the clock reaches it" {
   items: List<Row> = [row("a", 50), row("z", 500)]
-  first = poll(start(), items, now: 499)
+  first = poll(start(), items, now: 499, lookback: 10s)
   expect first.marker.fetch_from() == at(40)
-  expect poll(first.marker, items, now: 500).marker.fetch_from() == at(490)
+  expect poll(first.marker, items, now: 500, lookback: 10s).marker.fetch_from() == at(490)
 }
 
 test "the marker stays small when all that's fetched is a little ahead of the clock" {
   var marker = start()
   for now in 0..200 {
-    batch = poll(marker, [row("a", now + 2, version: now)], now)
+    batch = poll(marker, [row("a", now + 2, version: now)], now: now, lookback: 10s)
     expect batch.deliveries.size == 1 and batch.marker.seen.size <= 13
     marker = batch.marker
   }
@@ -275,9 +214,9 @@ test "the marker stays small when all that's fetched is a little ahead of the cl
 
 test "neither a longer lookback nor a clock that jumps back moves the marker back" {
   items: List<Row> = [row("a", 5), row("b", 50)]
-  first = poll(start(), items)
+  first = poll(start(), items, lookback: 10s)
   expect poll(first.marker, items, lookback: 1h).marker == first.marker
-  expect poll(first.marker, items, now: 0).marker == first.marker
+  expect poll(first.marker, items, now: 0, lookback: 10s).marker == first.marker
 }
 
 test "ties are told apart even with no lookback" {
@@ -299,32 +238,35 @@ test "a negative lookback is refused" {
 }
 
 test "a full fetch resumes at its last timestamp, where ties may have been cut off" {
-  first = poll(start(), [row("a", 30), row("b", 50)], full: :oldest_first)
+  first = poll(start(), [row("a", 30), row("b", 50)], :oldest_first, is_full: true, lookback: 10s)
   expect first.has_more and first.marker.fetch_from() == at(50)
-  second = poll(first.marker, [row("b", 50), row("c", 50)])
+  second = poll(first.marker, [row("b", 50), row("c", 50)], lookback: 10s)
   expect shown(second) == "new c1"
   expect not second.has_more and second.marker.fetch_from() == at(40)
 }
 
 test "a full fetch of repeats isn't stuck if it gives a later point to fetch from" {
   first = poll(start(), [row("a", 1), row("b", 2), row("c", 3)])
-  second = poll(first.marker, [row("a", 1), row("b", 2)], full: :oldest_first)
+  second = poll(first.marker, [row("a", 1), row("b", 2)], :oldest_first, is_full: true)
   expect shown(second) == "" and second.marker.fetch_from() == at(2)
 }
 
 test "an item that arrives behind a slow run of full fetches is found afterward" {
-  first = poll(start(), [row("a", 95), row("b", 99)], now: 100, full: :oldest_first)
-  second = poll(first.marker, [row("b", 99), row("c", 150)], now: 160, full: :oldest_first)
-  third = poll(second.marker, [row("c", 150)], now: 220)
+  older: List<Row> = [row("a", 95), row("b", 99)]
+  first = poll(start(), older, :oldest_first, is_full: true, now: 100, lookback: 10s)
+  newer: List<Row> = [row("b", 99), row("c", 150)]
+  second = poll(first.marker, newer, :oldest_first, is_full: true, now: 160, lookback: 10s)
+  third = poll(second.marker, [row("c", 150)], now: 220, lookback: 10s)
   expect third.marker.fetch_from() == at(90)
 
   items: List<Row> = [row("late", 91), row("a", 95), row("b", 99), row("c", 150)]
-  fourth = poll(third.marker, items, now: 280)
+  fourth = poll(third.marker, items, now: 280, lookback: 10s)
   expect shown(fourth) == "new late1" and fourth.marker.fetch_from() == at(140)
 }
 
 test "a shorter lookback applies at once, even to what arrived behind a run of full fetches" {
-  first = poll(start(), [row("a", 95), row("b", 99)], now: 100, full: :oldest_first)
+  older: List<Row> = [row("a", 95), row("b", 99)]
+  first = poll(start(), older, :oldest_first, is_full: true, now: 100, lookback: 10s)
   second = poll(first.marker, [row("b", 99)], now: 101, lookback: 5s)
   expect first.marker.horizon == at(89) and second.marker.horizon == at(94)
 
@@ -333,7 +275,7 @@ test "a shorter lookback applies at once, even to what arrived behind a run of f
 }
 
 test "a longer lookback covers the items that are dated from then on" {
-  first = poll(start(), [row("a", 50)], now: 50)
+  first = poll(start(), [row("a", 50)], now: 50, lookback: 10s)
   second = poll(first.marker, [row("a", 50), row("c", 100)], now: 100, lookback: 1m)
   expect shown(poll(second.marker, [row("b", 51)], now: 111, lookback: 1m)) == "new b1"
 }
@@ -342,245 +284,250 @@ test "the marker stays small through a long backlog" {
   var marker = start()
   for second in 0..200 {
     items: List<Row> = [row("{second}", second), row("{second + 1}", second + 1)]
-    marker = poll(marker, items, full: :oldest_first).marker
+    marker = poll(marker, items, :oldest_first, is_full: true, lookback: 10s).marker
     expect marker.seen.size <= 11
   }
 }
 
 test "more ties than fit in a fetch are stuck, until the limit is raised" {
   ties: List<Row> = [row("a", 5), row("b", 5)]
-  first = poll(start(), ties, full: :oldest_first)
-  expect poll(first.marker, ties, full: :oldest_first) fails Stuck { at: at(5) }
+  first = poll(start(), ties, :oldest_first, is_full: true)
+  expect poll(first.marker, ties, :oldest_first, is_full: true) fails Stuck { at: at(5) }
   expect shown(poll(first.marker, ties + [row("c", 5)])) == "new c1"
 }
 
 test "ties in the future hold up newer arrivals while they're stuck, but lose none" {
   ties: List<Row> = [row("y", 5000), row("z", 5000)]
-  first = poll(start(), ties, now: 50, full: :oldest_first)
-  expect poll(first.marker, ties, now: 900, full: :oldest_first) fails Stuck { at: at(5000) }
+  first = poll(start(), ties, :oldest_first, is_full: true, now: 50, lookback: 10s)
+  expect poll(first.marker, ties, :oldest_first, is_full: true, now: 900) fails Stuck {
+    at: at(5000),
+  }
 
-  second = poll(first.marker, ties, now: 900)
+  second = poll(first.marker, ties, now: 900, lookback: 10s)
   expect second.marker.fetch_from() == at(0)
-  expect shown(poll(second.marker, ties + [row("a", 60)], now: 960)) == "new a1"
+  expect shown(poll(second.marker, ties + [row("a", 60)], now: 960, lookback: 10s)) == "new a1"
 }
 
 test "a full fetch that can't move the marker still delivers what's unseen" {
   order = each(Order.all)
-  first = poll(start(), [row("a", 0), row("b", 0)], full: order)
+  first = poll(start(), [row("a", 0), row("b", 0)], order, is_full: true)
   expect shown(first) == if order is :newest_first { "new b1, new a1" } else { "new a1, new b1" }
   expect first.has_more and first.marker.fetch_from() == at(0)
 }
 
 test "a full fetch that's empty, or has only items that weren't asked for, is stuck" {
   order = each(Order.all)
-  expect poll(start(), [], full: order) fails Stuck { at: at(0) }
-  expect poll(start(), [row("a", -2), row("b", -1)], full: order) fails Stuck { at: at(0) }
+  expect poll(start(), [], order, is_full: true) fails Stuck { at: at(0) }
+  expect poll(start(), [row("a", -2), row("b", -1)], order, is_full: true) fails Stuck { at: at(0) }
 }
 
 test "a full fetch holds the marker unless it's both said and seen to be oldest first" {
   rising: List<Row> = [row("a", 30), row("b", 50)]
   order = each(Order.all)
   items = if order is :unordered { rising } else { rising.reversed() }
-  first = poll(start(), items, full: order)
+  first = poll(start(), items, order, is_full: true, lookback: 10s)
   expect shown(first) == "new a1, new b1"
   expect first.has_more and first.marker.fetch_from() == at(0)
-  expect poll(first.marker, items, full: order) fails Stuck { at: at(0) }
+  expect poll(first.marker, items, order, is_full: true, lookback: 10s) fails Stuck { at: at(0) }
 }
 
 test "a full feed of the latest items is complete once it reaches back past the marker" {
-  batch = poll(start(), [row("c", 50), row("b", 30), row("a", -1)], full: :newest_first)
+  past: List<Row> = [row("c", 50), row("b", 30), row("a", -1)]
+  batch = poll(start(), past, :newest_first, is_full: true, lookback: 10s)
   expect not batch.has_more and batch.marker.fetch_from() == at(40)
-  expect poll(start(), [row("c", 50), row("a", 0)], full: :newest_first).has_more
-  expect poll(start(), [row("b", 30), row("c", 50), row("a", -1)], full: :newest_first).has_more
+
+  level: List<Row> = [row("c", 50), row("a", 0)]
+  expect poll(start(), level, :newest_first, is_full: true, lookback: 10s).has_more
+
+  unsorted: List<Row> = [row("b", 30), row("c", 50), row("a", -1)]
+  expect poll(start(), unsorted, :newest_first, is_full: true, lookback: 10s).has_more
 }
 
 test "newest-first pages move the marker once they end, by the newest of them" {
-  first = page(:newest_first, start(), [row("d", 190), row("c", 170)], "A")
+  first = poll(start(), [row("d", 190), row("c", 170)], :newest_first, "A")
   expect shown(first) == "new c1, new d1"
   expect next_step(first) == "more from 0, page A asked from 0"
 
-  last = page(:newest_first, first.marker, [row("b", 150), row("a", 100)])
+  last = poll(first.marker, [row("b", 150), row("a", 100)], :newest_first)
   expect shown(last) == "new a1, new b1" and next_step(last) == "done from 130"
 }
 
 test "what arrives behind slow pages is found afterward, even if the last ones are empty" {
-  first = page(:unordered, start(), [row("a", 190)], "A")
+  first = poll(start(), [row("a", 190)], :unordered, "A", now: 200)
   expect shown(first) == "new a1"
-  second = page(:unordered, first.marker, [row("b", 390)], "B", now: 400)
+  second = poll(first.marker, [row("b", 390)], :unordered, "B", now: 400)
   expect shown(second) == "new b1"
-  third = page(:unordered, second.marker, [], "C", now: 410)
+  third = poll(second.marker, [], :unordered, "C", now: 410)
   expect shown(third) == "" and next_step(third) == "more from 0, page C asked from 0"
-  last = page(:unordered, third.marker, [], now: 420)
+  last = poll(third.marker, [], :unordered, now: 420)
   expect shown(last) == "" and next_step(last) == "done from 140"
 
-  again = page(:unordered, last.marker, [row("b", 390), row("x", 145), row("a", 190)], now: 430)
+  again = poll(last.marker, [row("b", 390), row("x", 145), row("a", 190)], :unordered, now: 430)
   expect shown(again) == "new x1" and next_step(again) == "done from 330"
 }
 
 test "oldest-first pages get through ties, and start again where they were if a token is dropped" {
-  first = page(:oldest_first, start(), [row("a", 100), row("b", 100)], "A")
+  first = poll(start(), [row("a", 100), row("b", 100)], :oldest_first, "A")
   expect shown(first) == "new a1, new b1" and first.marker.horizon == at(40)
   expect next_step(first) == "more from 100, page A asked from 0"
-  second = page(:oldest_first, first.marker, [row("c", 100), row("d", 100)], "B")
+  second = poll(first.marker, [row("c", 100), row("d", 100)], :oldest_first, "B")
   expect shown(second) == "new c1, new d1"
   expect next_step(second) == "more from 100, page B asked from 0"
 
-  third = page(:oldest_first, dropped(second.marker), [row("a", 100), row("b", 100)], "C")
+  third = poll(dropped(second.marker), [row("a", 100), row("b", 100)], :oldest_first, "C")
   expect shown(third) == "" and next_step(third) == "more from 100, page C asked from 100"
-  last = page(:oldest_first, third.marker, [row("c", 100), row("d", 100), row("e", 150)])
+  last = poll(third.marker, [row("c", 100), row("d", 100), row("e", 150)], :oldest_first)
   expect shown(last) == "new e1" and next_step(last) == "done from 90"
 }
 
 test "a run outlasts its token, which is new again once it's dropped" {
-  first = page(:newest_first, start(), [row("b", 190)], "A")
-  second = page(:newest_first, dropped(first.marker), [row("b", 190)], "A", now: 400)
+  first = poll(start(), [row("b", 190)], :newest_first, "A", now: 200)
+  second = poll(dropped(first.marker), [row("b", 190)], :newest_first, "A", now: 400)
   expect next_step(second) == "more from 0, page A asked from 0"
-  last = page(:newest_first, dropped(second.marker), [row("c", 390), row("b", 190)], now: 410)
+  last = poll(dropped(second.marker), [row("c", 390), row("b", 190)], :newest_first, now: 410)
   expect next_step(last) == "done from 140"
 }
 
 test "a new token is progress, and the same one again is stuck" {
   items: List<Row> = [row("b", 190), row("a", 180)]
-  first = page(:newest_first, start(), items, "A")
+  first = poll(start(), items, :newest_first, "A")
   expect shown(first) == "new a1, new b1"
-  second = page(:newest_first, first.marker, items, "B")
+  second = poll(first.marker, items, :newest_first, "B")
   expect shown(second) == "" and next_step(second) == "more from 0, page B asked from 0"
-  expect page(:newest_first, second.marker, items, "B") fails Stuck { at: at(0) }
+  expect poll(second.marker, items, :newest_first, "B") fails Stuck { at: at(0) }
 }
 
 test "the same token again isn't stuck if its page delivers something or moves the marker" {
-  first = page(:unordered, start(), [row("a", 100)], "A")
-  expect shown(page(:unordered, first.marker, [row("b", 90)], "A")) == "new b1"
-  expect next_step(page(:oldest_first, first.marker, [row("a", 100)], "A"))
+  first = poll(start(), [row("a", 100)], :unordered, "A")
+  expect shown(poll(first.marker, [row("b", 90)], :unordered, "A")) == "new b1"
+  expect next_step(poll(first.marker, [row("a", 100)], :oldest_first, "A"))
     == "more from 100, page A asked from 0"
 }
 
 test "a newest-first page that reaches back past the marker is the last, even with a token" {
-  first = page(:newest_first, Marker.new(at(100)), [row("c", 190), row("b", 150)], "A")
+  first = poll(Marker.new(at(100)), [row("c", 190), row("b", 150)], :newest_first, "A")
   expect shown(first) == "new b1, new c1"
-  last = page(:newest_first, first.marker, [row("a", 120), row("z", 90)], each("A", "B"))
+  last = poll(first.marker, [row("a", 120), row("z", 90)], :newest_first, each("A", "B"))
   expect shown(last) == "new a1" and last.too_old == 1 and next_step(last) == "done from 130"
 }
 
 test "an older version on a later page is outdated unless it ties, and an empty token is none" {
-  first = page(:newest_first, start(), [row("a", 190, version: 2), row("b", 150, version: 2)], "A")
+  first = poll(start(), [row("a", 190, version: 2), row("b", 150, version: 2)], :newest_first, "A")
   expect shown(first) == "new b2, new a2"
-  last = page(:newest_first, first.marker, [row("b", 150), row("a", 140)], "")
+  last = poll(first.marker, [row("b", 150), row("a", 140)], :newest_first, "")
   expect shown(last) == "changed a1 (outdated), changed b1" and next_step(last) == "done from 130"
 }
 
 test "a future version on an earlier page neither outdates an edit nor moves the horizon" {
-  first = page(:newest_first, start(), [row("f", 900), row("b", 120)], "A")
+  first = poll(start(), [row("f", 900), row("b", 120)], :newest_first, "A", now: 200)
   expect shown(first) == "new b1, new f1"
-  last = page(:newest_first, first.marker, [row("f", 110, version: 2)])
+  last = poll(first.marker, [row("f", 110, version: 2)], :newest_first, now: 200)
   expect shown(last) == "changed f2" and next_step(last) == "done from 60"
 
   // That goes by when its own page started, and not the last one.
-  expect next_step(page(:newest_first, first.marker, [], now: 1000)) == "done from 60"
+  expect next_step(poll(first.marker, [], :newest_first, now: 1000)) == "done from 60"
 }
 
 test "a full page with no token leaves none, and its run goes on" {
-  first = page(:newest_first, start(), [row("b", 190)], "A")
+  first = poll(start(), [row("b", 190)], :newest_first, "A", now: 200)
   expect shown(first) == "new b1"
-  second = page(:newest_first, first.marker, [row("a", 150)], is_full: true)
+  older: List<Row> = [row("a", 150)]
+  second = poll(first.marker, older, :newest_first, is_full: true, now: 200)
   expect shown(second) == "new a1" and next_step(second) == "more from 0"
-  expect page(:newest_first, second.marker, [row("a", 150)], is_full: true) fails Stuck {
+  expect poll(second.marker, older, :newest_first, is_full: true, now: 200) fails Stuck {
     at: at(0),
   }
 
-  last = page(:newest_first, second.marker, [row("c", 390), row("b", 190)], now: 400)
+  last = poll(second.marker, [row("c", 390), row("b", 190)], :newest_first, now: 400)
   expect next_step(last) == "done from 140"
 }
 
 test "a full page with no token and nothing unseen is stuck" {
-  first = page(:unordered, start(), [row("a", 150)], "A")
-  expect page(
-    :unordered,
-    first.marker,
-    [row("a", 150)],
-    each(none, ""),
-    is_full: true,
-  ) fails Stuck { at: at(0) }
+  items: List<Row> = [row("a", 150)]
+  first = poll(start(), items, :unordered, "A")
+  expect poll(first.marker, items, :unordered, each(none, ""), is_full: true) fails Stuck {
+    at: at(0),
+  }
 }
 
 test "each page's order is judged alone" {
-  first = page(:oldest_first, start(), [row("b", 120), row("a", 110)], "A")
+  first = poll(start(), [row("b", 120), row("a", 110)], :oldest_first, "A")
   expect next_step(first) == "more from 0, page A asked from 0"
-  second = page(:oldest_first, first.marker, [row("c", 100)], "B")
+  second = poll(first.marker, [row("c", 100)], :oldest_first, "B")
   expect next_step(second) == "more from 100, page B asked from 0"
   expect second.marker.horizon == at(40)
-  expect next_step(page(:oldest_first, second.marker, [])) == "done from 60"
+  expect next_step(poll(second.marker, [], :oldest_first)) == "done from 60"
 }
 
 test "pages carry on a run of full fetches that's under way" {
-  first = page(:oldest_first, start(), [row("a", 190)], is_full: true)
-  second = page(:oldest_first, first.marker, [row("a", 190), row("b", 390)], "A", now: 400)
+  first = poll(start(), [row("a", 190)], :oldest_first, is_full: true, now: 200)
+  second = poll(first.marker, [row("a", 190), row("b", 390)], :oldest_first, "A", now: 400)
   expect next_step(second) == "more from 390, page A asked from 190"
-  expect next_step(page(:oldest_first, second.marker, [], now: 410)) == "done from 140"
+  expect next_step(poll(second.marker, [], :oldest_first, now: 410)) == "done from 140"
 }
 
 test "an empty fetch moves the horizon only at the end of a run that has had a token" {
   token: Text? = each(none, "", "A")
-  first = page(:oldest_first, start(), [row("a", 100)], token, is_full: true)
-  last = page(:oldest_first, first.marker, [], lookback: 10s)
+  first = poll(start(), [row("a", 100)], :oldest_first, token, is_full: true)
+  last = poll(first.marker, [], :oldest_first, lookback: 10s)
   expect next_step(last) == if token == "A" { "done from 90" } else { "done from 40" }
 }
 
 test "pages that are all empty leave the marker as it was" {
   order = each(Order.all)
-  expect page(order, page(order, start(), [], "A").marker, []).marker == start()
+  expect poll(poll(start(), [], order, "A").marker, [], order).marker == start()
 }
 
 test "a token can be any text" (token: Text) {
-  batch = page(:unordered, start(), [], token)
+  batch = poll(start(), [], :unordered, token)
   expect batch.has_more == (token != "")
   expect (batch.marker.next_page()?.token else "") == token
 }
 
 test "a cap leaves the later deliveries for the next batch" {
   items: List<Row> = [row("a", 150), row("b", 160), row("c", 170)]
-  first = page(:oldest_first, start(), items, cap: 2)
+  first = poll(start(), items, :oldest_first, cap: 2)
   expect shown(first) == "new a1, new b1" and next_step(first) == "more from 100"
 
   restored = json.decode<RowMarker>(json.encode(first.marker))
-  last = page(:oldest_first, restored, items, cap: 2)
+  last = poll(restored, items, :oldest_first, cap: 2)
   expect shown(last) == "new c1" and next_step(last) == "done from 110"
 }
 
 test "a batch that just fills its cap has no more" {
-  batch = page(:oldest_first, start(), [row("a", 150), row("b", 160), row("c", 170)], cap: 3)
+  batch = poll(start(), [row("a", 150), row("b", 160), row("c", 170)], :oldest_first, cap: 3)
   expect shown(batch) == "new a1, new b1, new c1" and next_step(batch) == "done from 110"
 }
 
 test "a cap may fall among ties" {
   items: List<Row> = [row("a", 150, version: 2), row("a", 150)]
-  first = page(:newest_first, start(), items, cap: 1)
+  first = poll(start(), items, :newest_first, cap: 1)
   expect shown(first) == "new a1" and first.has_more
-  last = page(:newest_first, first.marker, items, cap: 1)
+  last = poll(first.marker, items, :newest_first, cap: 1)
   expect shown(last) == "changed a2" and next_step(last) == "done from 90"
 }
 
 test "what's seen, listed again or too old doesn't count toward a cap" {
-  first = page(:oldest_first, Marker.new(at(100)), [row("a", 150)])
+  first = poll(Marker.new(at(100)), [row("a", 150)], :oldest_first)
   expect shown(first) == "new a1"
   items: List<Row> = [row("z", 90), row("a", 150), row("b", 155), row("b", 155), row("c", 158)]
-  last = page(:oldest_first, first.marker, items, cap: 2)
+  last = poll(first.marker, items, :oldest_first, cap: 2)
   expect shown(last) == "new b1, new c1" and last.too_old == 1
   expect next_step(last) == "done from 100"
 }
 
 test "an outdated delivery counts toward a cap, which the marker doesn't keep" {
-  first = page(:oldest_first, start(), [row("a", 190, version: 2)])
+  first = poll(start(), [row("a", 190, version: 2)], :oldest_first)
   expect shown(first) == "new a2"
   items: List<Row> = [row("a", 150), row("b", 160), row("a", 190, version: 2)]
-  second = page(:oldest_first, first.marker, items, cap: 1)
+  second = poll(first.marker, items, :oldest_first, cap: 1)
   expect shown(second) == "changed a1 (outdated)" and second.has_more
-  last = page(:oldest_first, second.marker, items)
+  last = poll(second.marker, items, :oldest_first)
   expect shown(last) == "new b1" and next_step(last) == "done from 130"
 }
 
 test "a page that fits its cap leaves its token" {
-  batch = page(:newest_first, start(), [row("b", 190), row("a", 180)], "A", cap: each(2, 5))
+  batch = poll(start(), [row("b", 190), row("a", 180)], :newest_first, "A", cap: each(2, 5))
   expect shown(batch) == "new a1, new b1"
   expect next_step(batch) == "more from 0, page A asked from 0"
 }
@@ -589,7 +536,7 @@ test "a cap of less than 1 is refused" {
   sim.allow_panics(1)
   cap: Int? = each(0, -1)
 
-  // This doesn't go through `page`, whose own parameter would refuse it first.
+  // This doesn't go through `poll`, whose own parameter would refuse it first.
   fetch = Fetch { items: List<Row>(), started_at: at(200), is_full: false, order: :oldest_first }
   expect tasks.isolated(
     () => pick(fetch, start(), 1m, r => r.id, r => at(r.second), r => r.version, cap).too_old
@@ -598,61 +545,61 @@ test "a cap of less than 1 is refused" {
 
 test "a capped batch counts all of its fetch that's too old" {
   items: List<Row> = [row("y", -1), row("a", 150), row("b", 160), row("z", -2)]
-  expect page(:unordered, start(), items, cap: 1).too_old == 2
+  expect poll(start(), items, :unordered, cap: 1).too_old == 2
 }
 
 test "a page is asked for again until its cap leaves nothing out, even the last" {
   newer: List<Row> = [row("d", 190), row("c", 180)]
-  first = page(:newest_first, start(), newer, "A", cap: 1)
+  first = poll(start(), newer, :newest_first, "A", cap: 1)
   expect shown(first) == "new c1" and next_step(first) == "more from 0"
-  second = page(:newest_first, first.marker, newer, "A", cap: 1)
+  second = poll(first.marker, newer, :newest_first, "A", cap: 1)
   expect shown(second) == "new d1" and next_step(second) == "more from 0, page A asked from 0"
 
   older: List<Row> = [row("b", 100), row("a", 90)]
-  third = page(:newest_first, second.marker, older, cap: 1)
+  third = poll(second.marker, older, :newest_first, cap: 1)
   expect shown(third) == "new a1" and next_step(third) == "more from 30, page A asked from 0"
-  last = page(:newest_first, third.marker, older, cap: 1)
+  last = poll(third.marker, older, :newest_first, cap: 1)
   expect shown(last) == "new b1" and next_step(last) == "done from 130"
 }
 
 test "a full fetch doesn't resume past what its cap left out" {
   items: List<Row> = [row("a", 70), row("b", 80), row("c", 190)]
-  first = page(:oldest_first, start(), items, is_full: true, cap: 1)
+  first = poll(start(), items, :oldest_first, is_full: true, cap: 1)
   expect shown(first) == "new a1" and next_step(first) == "more from 10"
-  second = page(:oldest_first, first.marker, items, is_full: true, cap: 2)
+  second = poll(first.marker, items, :oldest_first, is_full: true, cap: 2)
   expect shown(second) == "new b1, new c1" and next_step(second) == "more from 190"
 }
 
 test "a cap that falls in the future hides no late arrival" {
   items: List<Row> = [row("a", 100), row("y", 9000), row("z", 9001)]
-  first = page(:oldest_first, start(), items, cap: 2)
+  first = poll(start(), items, :oldest_first, cap: 2)
   expect shown(first) == "new a1, new y1" and next_step(first) == "more from 40"
-  expect shown(page(:oldest_first, first.marker, [row("b", 50)] + items, cap: 1)) == "new b1"
+  expect shown(poll(first.marker, [row("b", 50)] + items, :oldest_first, cap: 1)) == "new b1"
 }
 
 test "a version that's re-dated beyond a cap isn't repeated" {
-  first = page(:oldest_first, start(), [row("a", 10)])
+  first = poll(start(), [row("a", 10)], :oldest_first)
   items: List<Row> = [row("b", 100), row("c", 110), row("a", 190)]
-  second = page(:oldest_first, first.marker, items, cap: 1)
+  second = poll(first.marker, items, :oldest_first, cap: 1)
   expect shown(second) == "new b1" and next_step(second) == "more from 40"
-  expect shown(page(:oldest_first, second.marker, items)) == "new c1"
+  expect shown(poll(second.marker, items, :oldest_first)) == "new c1"
 }
 
 test "a timestamp isn't remembered for a version that a cap left out" {
-  first = page(:oldest_first, start(), [row("a", 50), row("b", 190)], cap: 1)
-  second = page(:oldest_first, first.marker, [row("b", 60), row("c", 180)])
+  first = poll(start(), [row("a", 50), row("b", 190)], :oldest_first, cap: 1)
+  second = poll(first.marker, [row("b", 60), row("c", 180)], :oldest_first)
   expect shown(second) == "new b1, new c1"
-  expect shown(page(:oldest_first, second.marker, [row("b", 190)])) == "new b1"
+  expect shown(poll(second.marker, [row("b", 190)], :oldest_first)) == "new b1"
 }
 
 test "what a cap left out is judged by the marker that it's delivered with" {
   spread: List<Row> = [row("a", 10), row("b", 100), row("a", 110, version: 2)]
-  forgot = page(:oldest_first, start(), spread, cap: 2).marker
-  expect shown(page(:oldest_first, forgot, spread)) == "new a2"
+  forgot = poll(start(), spread, :oldest_first, cap: 2).marker
+  expect shown(poll(forgot, spread, :oldest_first)) == "new a2"
 
   redated: List<Row> = [row("a", 100), row("a", 110, version: 2), row("a", 120)]
-  remembers = page(:oldest_first, start(), redated, cap: 1).marker
-  expect shown(page(:oldest_first, remembers, redated)) == "changed a2 (outdated)"
+  remembers = poll(start(), redated, :oldest_first, cap: 1).marker
+  expect shown(poll(remembers, redated, :oldest_first)) == "changed a2 (outdated)"
 }
 
 // Few values make ties, repeats, re-dated versions and items that are too old or in the future
@@ -671,21 +618,23 @@ test "a cap gives the first of the same deliveries, and changes nothing if they 
   order: Order,
   is_full: Bool,
 ) {
-  marker = page(order, start(), earlier.map(listing => listing.as_row()), each(none, "A")).marker
+  now = 200
+  earlier_items = earlier.map(listing => listing.as_row())
+  marker = poll(start(), earlier_items, order, each(none, "A"), now: now).marker
   items = listings.map(listing => listing.as_row())
   token: Text? = each(none, "A", "B")
   for cap in 1..=items.size {
-    whole = page(order, marker, items, token, is_full: is_full) catch _ {
-      expect page(order, marker, items, token, is_full: is_full, cap: cap) fails Stuck { .. }
+    whole = poll(marker, items, order, token, is_full, now) catch _ {
+      expect poll(marker, items, order, token, is_full, now, cap: cap) fails Stuck { .. }
       continue
     }
 
-    batch = page(order, marker, items, token, is_full: is_full, cap: cap)
+    batch = poll(marker, items, order, token, is_full, now, cap: cap)
     expect batch.deliveries == whole.deliveries.first_items(cap) and batch.too_old == whole.too_old
     if whole.deliveries.size <= cap {
       expect batch == whole and json.encode(batch.marker) == json.encode(whole.marker)
     } else {
-      rest = page(order, batch.marker, items, token, is_full: is_full)
+      rest = poll(batch.marker, items, order, token, is_full, now)
       expect batch.has_more
       expect rest.deliveries.map(next => next.item)
         == whole.deliveries[cap..].map(next => next.item)
@@ -700,7 +649,7 @@ test "four hours at 30 items a minute come 500 at a time, with a marker that sta
   for number in 1..=15 {
     var items = log.filter(r => at(r.second) >= marker.fetch_from())
     if order is not :oldest_first { items.reverse() }
-    batch = page(order, marker, items, now: 14_460, cap: 500)
+    batch = poll(marker, items, order, now: 14_460, cap: 500)
     expect batch.deliveries.size == if number < 15 { 500 } else { 230 }
     expect batch.has_more == (number < 15) and batch.marker.seen.size == 31
     delivered.extend(batch.deliveries.map(each => each.item))
@@ -710,43 +659,37 @@ test "four hours at 30 items a minute come 500 at a time, with a marker that sta
   expect delivered == log
 }
 
-// Version 1 of a at second 100, of b at 200, and so on, up to f at 600.
-fn six_rows() -> List<Row> {
-  List.filled_by(6, index => row("abcdef"[index..index + 1], (index + 1) * 100))
-}
-
 test "a capped first page that's passed again is still known to have been asked from its point" {
   rows = six_rows()
-  first = page(:oldest_first, start(), rows[..3], "3", now: 1000, cap: 2)
+  first = poll(start(), rows[..3], :oldest_first, "3", cap: 2)
   expect shown(first) == "new a1, new b1" and first.has_more
 
   restored = json.decode<RowMarker>(json.encode(first.marker))
-  second = page(:oldest_first, restored, rows[..3], "3", now: 1000, cap: 2)
+  second = poll(restored, rows[..3], :oldest_first, "3", cap: 2)
   expect shown(second) == "new c1" and next_step(second) == "more from 300, page 3 asked from 0"
 
-  third = page(:oldest_first, second.marker, rows[3..], now: 1000, cap: 2)
+  third = poll(second.marker, rows[3..], :oldest_first, cap: 2)
   expect shown(third) == "new d1, new e1" and third.has_more
-  last = page(:oldest_first, third.marker, rows[3..], now: 1000, cap: 2)
+  last = poll(third.marker, rows[3..], :oldest_first, cap: 2)
   expect shown(last) == "new f1" and next_step(last) == "done from 540"
 }
 
 test "a capped first fetch with no token moves the point to fetch from" {
-  batch = page(:oldest_first, start(), six_rows()[..4], now: 1000, cap: 2)
+  batch = poll(start(), six_rows()[..4], :oldest_first, cap: 2)
   expect shown(batch) == "new a1, new b1" and next_step(batch) == "more from 140"
 }
 
 test "the horizon waits for a capped page only if it's the first, and more can follow" {
   rows = six_rows()
-  first = page(:oldest_first, start(), rows[..3], "3", now: 1000, cap: 2)
+  first = poll(start(), rows[..3], :oldest_first, "3", cap: 2)
   expect next_step(first) == "more from 0"
 
-  taken = page(:oldest_first, first.marker, rows[..3], "3", now: 1000).marker
-  later = page(:oldest_first, taken, rows[3..], "6", now: 1000, cap: 2)
+  taken = poll(first.marker, rows[..3], :oldest_first, "3").marker
+  later = poll(taken, rows[3..], :oldest_first, "6", cap: 2)
   expect next_step(later) == "more from 440, page 3 asked from 0"
 
   reaching_back = rows[..3].reversed() + [row("z", -1)]
-  expect next_step(page(:newest_first, start(), reaching_back, "4", now: 1000, cap: 2))
-    == "more from 140"
+  expect next_step(poll(start(), reaching_back, :newest_first, "4", cap: 2)) == "more from 140"
 }
 
 // The page that a marker asks for, from an oldest-first source whose token is an offset.
@@ -767,7 +710,7 @@ test "a backlog in offset pages comes once and in order, however a capped page i
   var fetched = offset_page(log, marker, 1000), capped_batches = 0
   for _ in 0..15 {
     (items, token) = fetched
-    batch = page(:oldest_first, marker, items, token, now: 20_000, lookback: 5m, cap: 500)
+    batch = poll(marker, items, :oldest_first, token, now: 20_000, lookback: 5m, cap: 500)
     delivered.extend(batch.deliveries.map(each => each.item))
     marker = batch.marker
     if not batch.has_more { break }
@@ -791,11 +734,11 @@ const saved = `{"horizon":"1970-01-01T00:00:40.000Z",`
   + `"sweep":{"started_at":"1970-01-01T00:16:40.000Z","resume_at":"1970-01-01T00:00:50.000Z"}}`
 
 test "a marker that's saved between full fetches carries on where it was" {
-  first = poll(start(), [row("a", 30), row("b", 50)], full: :oldest_first)
+  first = poll(start(), [row("a", 30), row("b", 50)], :oldest_first, is_full: true, lookback: 10s)
   expect json.encode(first.marker) == saved
   restored = json.decode<RowMarker>(saved)
   expect restored.fetch_from() == at(50)
-  expect shown(poll(restored, [row("b", 50), row("c", 50)])) == "new c1"
+  expect shown(poll(restored, [row("b", 50), row("c", 50)], lookback: 10s)) == "new c1"
 }
 
 // An earlier release saved this, after it delivered version 2 of an item and then version 1.
@@ -812,9 +755,9 @@ test "a marker that an earlier release saved among ties neither misses nor repea
     row("a", 100),
     row("b", 40),
   ]
-  batch = poll_in(:newest_first, restored, items)
+  batch = poll(restored, items, :newest_first)
   expect shown(batch) == "new b1, changed a3"
-  expect shown(poll_in(:newest_first, batch.marker, items)) == ""
+  expect shown(poll(batch.marker, items, :newest_first)) == ""
 }
 
 const saved_between_pages = `{"horizon":"1970-01-01T00:00:00.000Z",`
@@ -824,11 +767,11 @@ const saved_between_pages = `{"horizon":"1970-01-01T00:00:00.000Z",`
   + `"next_page":{"token":"A","asked_from":"1970-01-01T00:00:00.000Z"}}}}`
 
 test "a marker that's saved between pages carries on where it was" {
-  first = page(:newest_first, start(), [row("b", 190)], "A")
+  first = poll(start(), [row("b", 190)], :newest_first, "A", now: 200)
   expect json.encode(first.marker) == saved_between_pages
   restored = json.decode<RowMarker>(saved_between_pages)
   expect restored.next_page() == NextPage { token: "A", asked_from: at(0) }
-  expect next_step(page(:newest_first, restored, [])) == "done from 130"
+  expect next_step(poll(restored, [], :newest_first, now: 200)) == "done from 130"
 }
 
 // An earlier release saved these for `six_rows`, with a cap of 2. The first is from after one pass
@@ -847,7 +790,7 @@ fn rest_of_six_rows(take marker: RowMarker) -> List<Text> {
   var batches = List<Text>()
   loop {
     (items, token) = offset_page(six_rows(), marker, 3)
-    batch = page(:oldest_first, marker, items, token, now: 1000, cap: 2)
+    batch = poll(marker, items, :oldest_first, token, cap: 2)
     batches.push(shown(batch))
     if not batch.has_more { return batches }
     marker = batch.marker

@@ -1,17 +1,13 @@
 // Each limit that README.md gives advice on is shown here, and then a job that follows the advice.
 import random
-import unseen { Batch, Fetch, Marker, Order, Stuck }
-
-data Row { id: Text, second: Int, version: Int }
-
-fn at(second: Int) -> Moment { Moment.from_seconds(second) }
-fn row(id: Str, second: Int, version: Int = 1) -> Row { Row { id, second, version } }
+import unseen { Order, Stuck }
+import ./helpers { Row, RowBatch, RowMarker, at, outcome, poll, row, six_rows, start }
 
 type Job {
   order: Order = :oldest_first,
   lookback: Duration = 1m,
   now: Int = 1000,
-  marker: Marker<Text, Int> = Marker.new(Moment.epoch()),
+  marker: RowMarker = start(),
   delivered: List<Row> = [],
 }
 
@@ -20,23 +16,11 @@ fn Job.pass(
   items: List<Row>,
   is_full: Bool = false,
   next_token: Text? = none,
-) -> Batch<Row, Text, Int> {
-  fetch = Fetch { items, started_at: at(@now), is_full, order: @order, next_token }
-  batch = unseen.pick(fetch, @marker, @lookback, r => r.id, r => at(r.second), r => r.version)
+) -> RowBatch {
+  batch = poll(@marker, items, @order, next_token, is_full, @now, @lookback)
   @marker = batch.marker
   @delivered.extend(batch.deliveries.map(each => each.item))
   batch
-}
-
-// Describes a batch, as in "new a1, changed b2 (outdated); more from 100".
-fn shown(batch: Batch<Row, Text, Int>) -> Text {
-  deliveries = batch.deliveries.map(each => {
-    note = if each.is_outdated { " (outdated)" } else { "" }
-    "{each.kind.name} {each.item.id}{each.item.version}{note}"
-  })
-
-  state = if batch.has_more { "more" } else { "done" }
-  "{deliveries.join(", ")}; {state} from {batch.marker.fetch_from().seconds()}"
 }
 
 fn Job.has_no_repeats(self) -> Bool {
@@ -47,14 +31,10 @@ fn oldest_first(rows: [Row], from: Moment) -> List<Row> {
   rows.filter(r => at(r.second) >= from).sorted_by(r => r.second)
 }
 
-// An edit between numbered pages.
-
-fn six_rows() -> List<Row> {
-  List.filled_by(6, index => row("abcdef"[index..index + 1], (index + 1) * 100))
-}
+// ## An edit between numbered pages
 
 // Asks for the first page from the point to fetch from, and passes it with no token.
-fn Job.pass_first_page(edit self, rows: [Row], size: Int) -> Batch<Row, Text, Int> {
+fn Job.pass_first_page(edit self, rows: [Row], size: Int) -> RowBatch {
   items = copy oldest_first(rows, @marker.fetch_from()).first_items(size)
   @pass(items, is_full: items.size >= size)
 }
@@ -63,16 +43,17 @@ test "an edit between numbered pages loses another item" {
   var job = Job {}, rows = six_rows()
   _ = job.pass(rows[..3], next_token: "3")
   rows[0] = row("a", 1000, version: 2)
-  expect shown(job.pass(oldest_first(rows, at(0))[3..])) == "new e1, new f1, new a2; done from 940"
+  expect outcome(job.pass(oldest_first(rows, at(0))[3..]))
+    == "new e1, new f1, new a2; done from 940"
 }
 
 test "a job that only asks for first pages gets that item" {
   var job = Job {}, rows = six_rows()
-  expect shown(job.pass_first_page(rows, 3)) == "new a1, new b1, new c1; more from 300"
+  expect outcome(job.pass_first_page(rows, 3)) == "new a1, new b1, new c1; more from 300"
   rows[0] = row("a", 1000, version: 2)
-  expect shown(job.pass_first_page(rows, 3)) == "new d1, new e1; more from 500"
-  expect shown(job.pass_first_page(rows, 3)) == "new f1, new a2; more from 1000"
-  expect shown(job.pass_first_page(rows, 3)) == "; done from 940"
+  expect outcome(job.pass_first_page(rows, 3)) == "new d1, new e1; more from 500"
+  expect outcome(job.pass_first_page(rows, 3)) == "new f1, new a2; more from 1000"
+  expect outcome(job.pass_first_page(rows, 3)) == "; done from 940"
 }
 
 test "it gets every row, whatever is edited or deleted between its pages" (seed: u32) {
@@ -112,17 +93,17 @@ test "it's stuck when a page's worth of items tie, until it has a larger page or
   expect job.delivered == rows
 }
 
-// A source with a token on every page.
+// ## A source with a token on every page
 
 test "an empty page with the same token is stuck, and ends the pages if it's passed with none" {
   var job = Job { now: 210 }
-  expect shown(job.pass([row("a", 100), row("b", 200)], next_token: "A"))
-    == "new a1, new b1; more from 200"
+  expect outcome(job.pass([row("a", 100), row("b", 200)], next_token: "A"))
+    == "new a1, new b1; more from 200, page A asked from 0"
   expect job.pass([], next_token: "A") fails Stuck { at: at(200) }
-  expect shown(job.pass([])) == "; done from 140"
+  expect outcome(job.pass([])) == "; done from 140"
 
   job.now = 270
-  expect shown(job.pass([row("c", 190), row("b", 200)])) == "new c1; done from 140"
+  expect outcome(job.pass([row("c", 190), row("b", 200)])) == "new c1; done from 140"
 }
 
 // Polls a source that gives two rows to a page, and ends with an empty page and the same token.
@@ -166,12 +147,12 @@ test "a job that passes no token for the end is never stuck, and gets each late 
   }
 }
 
-// A latest edit that's marked outdated.
+// ## A latest edit that's marked outdated
 
 test "the latest edit is outdated if it has an earlier timestamp" {
   var job = Job {}
-  expect shown(job.pass([row("a", 101)])) == "new a1; done from 41"
-  expect shown(job.pass([row("a", 100, version: 2), row("a", 101)]))
+  expect outcome(job.pass([row("a", 101)])) == "new a1; done from 41"
+  expect outcome(job.pass([row("a", 100, version: 2), row("a", 101)]))
     == "changed a2 (outdated); done from 41"
 }
 
@@ -201,21 +182,21 @@ test "a job that compares versions stores each item's latest, however the edits 
   }
 }
 
-// A feed that holds only its latest items.
+// ## A feed that holds only its latest items
 
 test "a stuck fetch that's passed again as not full delivers nothing, and frees the marker" {
   var job = Job { order: :newest_first, now: 110 }
-  expect shown(job.pass([row("a", 100)])) == "new a1; done from 40"
+  expect outcome(job.pass([row("a", 100)])) == "new a1; done from 40"
 
   job.now = 510
   items: List<Row> = [row("d", 500), row("c", 400), row("b", 300)]
-  expect shown(job.pass(items, is_full: true)) == "new b1, new c1, new d1; more from 40"
+  expect outcome(job.pass(items, is_full: true)) == "new b1, new c1, new d1; more from 40"
   expect job.pass(items, is_full: true) fails Stuck { at: at(40) }
-  expect shown(job.pass(items)) == "; done from 440"
+  expect outcome(job.pass(items)) == "; done from 440"
 
   job.now = 610
   batch = job.pass([row("e", 600), row("d", 500), row("c", 400)], is_full: true)
-  expect shown(batch) == "new e1; done from 540" and batch.too_old == 1
+  expect outcome(batch) == "new e1; done from 540" and batch.too_old == 1
 }
 
 // Polls a feed of the latest 20 items, which gains one a minute.
