@@ -1,7 +1,12 @@
+// Examples of `pick`, by subject. Unless a call of `poll` says otherwise, its fetch started at
+// second 1000, is unordered, isn't full and has no token, the lookback is a minute, and there's no
+// cap. tests/ has the simulations.
 import json
 import sim
 import tasks
 import ./tests/helpers { Row, RowMarker, at, dropped, next_step, poll, row, shown, six_rows, start }
+
+// ## New and changed items
 
 test "overlapping fetches deliver each item once" {
   first = poll(start(), [row("a", 1), row("b", 2)])
@@ -19,26 +24,6 @@ test "an edit is delivered as a change, whether or not it moves the timestamp" {
   second = each(4, 5, 6)
   expect shown(poll(first.marker, [row("a", second, version: 2)]))
     == if second < 5 { "changed a2 (outdated)" } else { "changed a2" }
-}
-
-test "a version is outdated by the latest that's remembered of its own item" {
-  first = poll(start(), [row("a", 3), row("a", 7, version: 3), row("b", 2), row("c", 9)])
-  items: List<Row> = [row("a", 5, version: 2), row("b", 4, version: 2), row("a", 8, version: 4)]
-  expect shown(poll(first.marker, items)) == "changed b2, changed a2 (outdated), changed a4"
-}
-
-test "a future version outdates nothing until the clock reaches it, and hides none that does" {
-  first = poll(start(), [row("a", 5), row("a", 900, version: 2)], now: 10, lookback: 10s)
-  items: List<Row> = [row("a", 4, version: 3), row("a", 6, version: 4)]
-  expect shown(poll(first.marker, items, now: 899, lookback: 10s))
-    == "changed a3 (outdated), changed a4"
-  expect shown(poll(first.marker, items, now: 900, lookback: 10s))
-    == "changed a3 (outdated), changed a4 (outdated)"
-}
-
-test "a version that's re-dated in the same fetch outdates by the timestamp that it had before" {
-  first = poll(start(), [row("a", 3)])
-  expect shown(poll(first.marker, [row("a", 5, version: 2), row("a", 7)])) == "changed a2"
 }
 
 test "a stale copy doesn't bring an earlier version back" {
@@ -63,6 +48,30 @@ test "an edit that's undone is delivered only if its version includes the timest
     with_time = timed.marker
   }
 }
+
+// ## Outdated versions
+
+test "a version is outdated by the latest that's remembered of its own item" {
+  first = poll(start(), [row("a", 3), row("a", 7, version: 3), row("b", 2), row("c", 9)])
+  items: List<Row> = [row("a", 5, version: 2), row("b", 4, version: 2), row("a", 8, version: 4)]
+  expect shown(poll(first.marker, items)) == "changed b2, changed a2 (outdated), changed a4"
+}
+
+test "a future version outdates nothing until the clock reaches it, and hides none that does" {
+  first = poll(start(), [row("a", 5), row("a", 900, version: 2)], now: 10, lookback: 10s)
+  items: List<Row> = [row("a", 4, version: 3), row("a", 6, version: 4)]
+  expect shown(poll(first.marker, items, now: 899, lookback: 10s))
+    == "changed a3 (outdated), changed a4"
+  expect shown(poll(first.marker, items, now: 900, lookback: 10s))
+    == "changed a3 (outdated), changed a4 (outdated)"
+}
+
+test "a version that's re-dated in the same fetch outdates by the timestamp that it had before" {
+  first = poll(start(), [row("a", 3)])
+  expect shown(poll(first.marker, [row("a", 5, version: 2), row("a", 7)])) == "changed a2"
+}
+
+// ## The order of deliveries
 
 test "a log's ties are delivered oldest first, whichever way round it's listed" {
   log: List<Row> = [row("b", 99), row("a", 100), row("a", 100, version: 2), row("c", 101)]
@@ -114,6 +123,8 @@ test "an unsorted fetch with repeats is delivered oldest first, once each" {
   expect shown(poll(start(), items)) == "new a1, new c1, new b1, changed a2"
 }
 
+// ## The lookback period
+
 test "the start is included, and what's before it isn't" {
   expect shown(poll(start(), [row("a", -1), row("b", 0)])) == "new b1"
 }
@@ -137,6 +148,49 @@ test "an edit to a forgotten item is delivered as new" {
   expect shown(poll(first.marker, [row("b", 50), row("a", 51, version: 2)], lookback: 10s))
     == "new a2"
 }
+
+test "neither a longer lookback nor a clock that jumps back moves the marker back" {
+  items: List<Row> = [row("a", 5), row("b", 50)]
+  first = poll(start(), items, lookback: 10s)
+  expect poll(first.marker, items, lookback: 1h).marker == first.marker
+  expect poll(first.marker, items, now: 0, lookback: 10s).marker == first.marker
+}
+
+test "ties are told apart even with no lookback" {
+  first = poll(start(), [row("a", 4), row("b", 5)], lookback: 0s)
+  expect first.marker.fetch_from() == at(5)
+  expect shown(poll(first.marker, [row("b", 5), row("c", 5)], lookback: 0s)) == "new c1"
+}
+
+test "a negative lookback is refused" {
+  sim.allow_panics(1)
+  lookback: Duration = each(-1us, -10s)
+  expect Lookback.of(lookback) is none
+
+  // This doesn't go through `poll`, whose own parameter would refuse it first.
+  fetch = Fetch { items: [row("a", 5)], started_at: at(5), is_full: false, order: :unordered }
+  expect tasks.isolated(
+    () => pick(fetch, start(), lookback, r => r.id, r => at(r.second), r => r.version).too_old
+  ) fails tasks.StopReport { reason: :panic, .. }
+}
+
+test "a shorter lookback applies at once, even to what arrived behind a run of full fetches" {
+  older: List<Row> = [row("a", 95), row("b", 99)]
+  first = poll(start(), older, :oldest_first, is_full: true, now: 100, lookback: 10s)
+  second = poll(first.marker, [row("b", 99)], now: 101, lookback: 5s)
+  expect first.marker.horizon == at(89) and second.marker.horizon == at(94)
+
+  third = poll(second.marker, [row("c", 93), row("d", 94)], now: 102, lookback: 5s)
+  expect shown(third) == "new d1" and third.too_old == 1
+}
+
+test "a longer lookback covers the items that are dated from then on" {
+  first = poll(start(), [row("a", 50)], now: 50, lookback: 10s)
+  second = poll(first.marker, [row("a", 50), row("c", 100)], now: 100, lookback: 1m)
+  expect shown(poll(second.marker, [row("b", 51)], now: 111, lookback: 1m)) == "new b1"
+}
+
+// ## Re-dated versions
 
 test "a version is remembered by the latest timestamp that it was seen with" {
   var marker = start()
@@ -175,6 +229,8 @@ test "a new timestamp isn't remembered from a fetch that's stuck" {
   expect shown(poll(second.marker, redated, now: 61, lookback: 10s)) == "new a1"
 }
 
+// ## Items in the future, and a source that has stalled
+
 test "an item that's dated in the future is delivered once, and hides no others" {
   future = row("z", 4_000_000_000)
   first = poll(start(), [future], now: 100, lookback: 10s)
@@ -212,30 +268,7 @@ test "the marker stays small when all that's fetched is a little ahead of the cl
   }
 }
 
-test "neither a longer lookback nor a clock that jumps back moves the marker back" {
-  items: List<Row> = [row("a", 5), row("b", 50)]
-  first = poll(start(), items, lookback: 10s)
-  expect poll(first.marker, items, lookback: 1h).marker == first.marker
-  expect poll(first.marker, items, now: 0, lookback: 10s).marker == first.marker
-}
-
-test "ties are told apart even with no lookback" {
-  first = poll(start(), [row("a", 4), row("b", 5)], lookback: 0s)
-  expect first.marker.fetch_from() == at(5)
-  expect shown(poll(first.marker, [row("b", 5), row("c", 5)], lookback: 0s)) == "new c1"
-}
-
-test "a negative lookback is refused" {
-  sim.allow_panics(1)
-  lookback: Duration = each(-1us, -10s)
-  expect Lookback.of(lookback) is none
-
-  // This doesn't go through `poll`, whose own parameter would refuse it first.
-  fetch = Fetch { items: [row("a", 5)], started_at: at(5), is_full: false, order: :unordered }
-  expect tasks.isolated(
-    () => pick(fetch, start(), lookback, r => r.id, r => at(r.second), r => r.version).too_old
-  ) fails tasks.StopReport { reason: :panic, .. }
-}
+// ## Full fetches
 
 test "a full fetch resumes at its last timestamp, where ties may have been cut off" {
   first = poll(start(), [row("a", 30), row("b", 50)], :oldest_first, is_full: true, lookback: 10s)
@@ -262,22 +295,6 @@ test "an item that arrives behind a slow run of full fetches is found afterward"
   items: List<Row> = [row("late", 91), row("a", 95), row("b", 99), row("c", 150)]
   fourth = poll(third.marker, items, now: 280, lookback: 10s)
   expect shown(fourth) == "new late1" and fourth.marker.fetch_from() == at(140)
-}
-
-test "a shorter lookback applies at once, even to what arrived behind a run of full fetches" {
-  older: List<Row> = [row("a", 95), row("b", 99)]
-  first = poll(start(), older, :oldest_first, is_full: true, now: 100, lookback: 10s)
-  second = poll(first.marker, [row("b", 99)], now: 101, lookback: 5s)
-  expect first.marker.horizon == at(89) and second.marker.horizon == at(94)
-
-  third = poll(second.marker, [row("c", 93), row("d", 94)], now: 102, lookback: 5s)
-  expect shown(third) == "new d1" and third.too_old == 1
-}
-
-test "a longer lookback covers the items that are dated from then on" {
-  first = poll(start(), [row("a", 50)], now: 50, lookback: 10s)
-  second = poll(first.marker, [row("a", 50), row("c", 100)], now: 100, lookback: 1m)
-  expect shown(poll(second.marker, [row("b", 51)], now: 111, lookback: 1m)) == "new b1"
 }
 
 test "the marker stays small through a long backlog" {
@@ -342,6 +359,11 @@ test "a full feed of the latest items is complete once it reaches back past the 
   unsorted: List<Row> = [row("b", 30), row("c", 50), row("a", -1)]
   expect poll(start(), unsorted, :newest_first, is_full: true, lookback: 10s).has_more
 }
+
+expect "{Stuck { at: at(5) }}"
+  == "a full fetch from 1970-01-01T00:00:05.000Z made no progress, and needs a larger limit"
+
+// ## Pages
 
 test "newest-first pages move the marker once they end, by the newest of them" {
   first = poll(start(), [row("d", 190), row("c", 170)], :newest_first, "A")
@@ -484,6 +506,8 @@ test "a token can be any text" (token: Text) {
   expect (batch.marker.next_page()?.token else "") == token
 }
 
+// ## Caps
+
 test "a cap leaves the later deliveries for the next batch" {
   items: List<Row> = [row("a", 150), row("b", 160), row("c", 170)]
   first = poll(start(), items, :oldest_first, cap: 2)
@@ -526,12 +550,6 @@ test "an outdated delivery counts toward a cap, which the marker doesn't keep" {
   expect shown(last) == "new b1" and next_step(last) == "done from 130"
 }
 
-test "a page that fits its cap leaves its token" {
-  batch = poll(start(), [row("b", 190), row("a", 180)], :newest_first, "A", cap: each(2, 5))
-  expect shown(batch) == "new a1, new b1"
-  expect next_step(batch) == "more from 0, page A asked from 0"
-}
-
 test "a cap of less than 1 is refused" {
   sim.allow_panics(1)
   cap: Int? = each(0, -1)
@@ -546,20 +564,6 @@ test "a cap of less than 1 is refused" {
 test "a capped batch counts all of its fetch that's too old" {
   items: List<Row> = [row("y", -1), row("a", 150), row("b", 160), row("z", -2)]
   expect poll(start(), items, :unordered, cap: 1).too_old == 2
-}
-
-test "a page is asked for again until its cap leaves nothing out, even the last" {
-  newer: List<Row> = [row("d", 190), row("c", 180)]
-  first = poll(start(), newer, :newest_first, "A", cap: 1)
-  expect shown(first) == "new c1" and next_step(first) == "more from 0"
-  second = poll(first.marker, newer, :newest_first, "A", cap: 1)
-  expect shown(second) == "new d1" and next_step(second) == "more from 0, page A asked from 0"
-
-  older: List<Row> = [row("b", 100), row("a", 90)]
-  third = poll(second.marker, older, :newest_first, cap: 1)
-  expect shown(third) == "new a1" and next_step(third) == "more from 30, page A asked from 0"
-  last = poll(third.marker, older, :newest_first, cap: 1)
-  expect shown(last) == "new b1" and next_step(last) == "done from 130"
 }
 
 test "a full fetch doesn't resume past what its cap left out" {
@@ -659,6 +663,33 @@ test "four hours at 30 items a minute come 500 at a time, with a marker that sta
   expect delivered == log
 }
 
+test "a capped first fetch with no token moves the point to fetch from" {
+  batch = poll(start(), six_rows()[..4], :oldest_first, cap: 2)
+  expect shown(batch) == "new a1, new b1" and next_step(batch) == "more from 140"
+}
+
+// ## Capped pages
+
+test "a page that fits its cap leaves its token" {
+  batch = poll(start(), [row("b", 190), row("a", 180)], :newest_first, "A", cap: each(2, 5))
+  expect shown(batch) == "new a1, new b1"
+  expect next_step(batch) == "more from 0, page A asked from 0"
+}
+
+test "a page is asked for again until its cap leaves nothing out, even the last" {
+  newer: List<Row> = [row("d", 190), row("c", 180)]
+  first = poll(start(), newer, :newest_first, "A", cap: 1)
+  expect shown(first) == "new c1" and next_step(first) == "more from 0"
+  second = poll(first.marker, newer, :newest_first, "A", cap: 1)
+  expect shown(second) == "new d1" and next_step(second) == "more from 0, page A asked from 0"
+
+  older: List<Row> = [row("b", 100), row("a", 90)]
+  third = poll(second.marker, older, :newest_first, cap: 1)
+  expect shown(third) == "new a1" and next_step(third) == "more from 30, page A asked from 0"
+  last = poll(third.marker, older, :newest_first, cap: 1)
+  expect shown(last) == "new b1" and next_step(last) == "done from 130"
+}
+
 test "a capped first page that's passed again is still known to have been asked from its point" {
   rows = six_rows()
   first = poll(start(), rows[..3], :oldest_first, "3", cap: 2)
@@ -672,11 +703,6 @@ test "a capped first page that's passed again is still known to have been asked 
   expect shown(third) == "new d1, new e1" and third.has_more
   last = poll(third.marker, rows[3..], :oldest_first, cap: 2)
   expect shown(last) == "new f1" and next_step(last) == "done from 540"
-}
-
-test "a capped first fetch with no token moves the point to fetch from" {
-  batch = poll(start(), six_rows()[..4], :oldest_first, cap: 2)
-  expect shown(batch) == "new a1, new b1" and next_step(batch) == "more from 140"
 }
 
 test "the horizon waits for a capped page only if it's the first, and more can follow" {
@@ -725,8 +751,7 @@ test "a backlog in offset pages comes once and in order, however a capped page i
   expect delivered == log and marker.fetch_from() == at(15_158)
 }
 
-expect "{Stuck { at: at(5) }}"
-  == "a full fetch from 1970-01-01T00:00:05.000Z made no progress, and needs a larger limit"
+// ## Saved markers
 
 // Users keep markers between runs, so a later release has to go on reading this.
 const saved = `{"horizon":"1970-01-01T00:00:40.000Z",`
