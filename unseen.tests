@@ -4,7 +4,9 @@
 import json
 import sim
 import tasks
-import ./tests/helpers { Row, RowMarker, at, dropped, next_step, poll, row, shown, six_rows, start }
+import ./tests/helpers {
+  Row, RowMarker, at, dropped, next_step, outcome, poll, row, shown, six_rows, start,
+}
 
 // ## New and changed items
 
@@ -127,6 +129,13 @@ test "an unsorted fetch with repeats is delivered oldest first, once each" {
 
 test "the start is included, and what's before it isn't" {
   expect shown(poll(start(), [row("a", -1), row("b", 0)])) == "new b1"
+}
+
+test "a version that's listed both before the start and after it is delivered at its later place" {
+  items: List<Row> = [row("a", 90), row("b", 120), row("a", 150)]
+  batch = poll(Marker.new(at(100)), items, :oldest_first)
+  expect outcome(batch) == "new b1, new a1; done from 100" and batch.too_old == 1
+  expect batch.deliveries[1].item == row("a", 150)
 }
 
 test "a late arrival is delivered up to the very edge of the lookback period" {
@@ -426,6 +435,17 @@ test "the same token again isn't stuck if its page delivers something or moves t
     == "more from 100, page A asked from 0"
 }
 
+test "tokens that go round in a circle are progress, until one comes twice in a row" {
+  var marker = start()
+  for token in ["A", "B", "A"] {
+    batch = poll(marker, [], :oldest_first, token)
+    expect outcome(batch) == "; more from 0, page {token} asked from 0"
+    marker = batch.marker
+  }
+
+  expect poll(marker, [], :oldest_first, "A") fails Stuck { at: at(0) }
+}
+
 test "a newest-first page that reaches back past the marker is the last, even with a token" {
   first = poll(Marker.new(at(100)), [row("c", 190), row("b", 150)], :newest_first, "A")
   expect shown(first) == "new b1, new c1"
@@ -488,6 +508,14 @@ test "pages carry on a run of full fetches that's under way" {
   expect next_step(poll(second.marker, [], :oldest_first, now: 410)) == "done from 140"
 }
 
+test "if the clock steps back between pages, their run began at the earliest time that it gave" {
+  first = poll(start(), [row("a", 190)], :newest_first, "A", now: 200)
+  expect shown(first) == "new a1"
+  second = poll(first.marker, [], :newest_first, "B", now: 150)
+  expect shown(second) == "" and second.has_more
+  expect outcome(poll(second.marker, [], :newest_first, now: 210)) == "; done from 90"
+}
+
 test "an empty fetch moves the horizon only at the end of a run that has had a token" {
   token: Text? = each(none, "", "A")
   first = poll(start(), [row("a", 100)], :oldest_first, token, is_full: true)
@@ -531,6 +559,14 @@ test "a cap may fall among ties" {
   expect shown(last) == "changed a2" and next_step(last) == "done from 90"
 }
 
+test "a cap may fall among ties even with no lookback" {
+  ties: List<Row> = [row("a", 100), row("b", 100), row("c", 100)]
+  first = poll(start(), ties, :oldest_first, lookback: 0s, cap: 2)
+  expect outcome(first) == "new a1, new b1; more from 100"
+  last = poll(first.marker, ties, :oldest_first, lookback: 0s, cap: 2)
+  expect outcome(last) == "new c1; done from 100"
+}
+
 test "what's seen, listed again or too old doesn't count toward a cap" {
   first = poll(Marker.new(at(100)), [row("a", 150)], :oldest_first)
   expect shown(first) == "new a1"
@@ -572,6 +608,29 @@ test "a full fetch doesn't resume past what its cap left out" {
   expect shown(first) == "new a1" and next_step(first) == "more from 10"
   second = poll(first.marker, items, :oldest_first, is_full: true, cap: 2)
   expect shown(second) == "new b1, new c1" and next_step(second) == "more from 190"
+}
+
+test "a full fetch with no token is stuck if it's passed again once it's used up" {
+  items: List<Row> = [row("a", 100), row("b", 200), row("c", 300), row("d", 400)]
+  first = poll(start(), items, :oldest_first, is_full: true, cap: 2)
+  expect outcome(first) == "new a1, new b1; more from 140"
+  second = poll(first.marker, items, :oldest_first, is_full: true, cap: 2)
+  expect outcome(second) == "new c1, new d1; more from 400" and second.too_old == 1
+  expect poll(second.marker, items, :oldest_first, is_full: true, cap: 2) fails Stuck {
+    at: at(400),
+  }
+
+  // The source is fine, as asking it again shows.
+  expect outcome(poll(second.marker, [row("d", 400)], :oldest_first, cap: 2)) == "; done from 340"
+}
+
+test "a full, unordered fetch comes a cap at a time, holds the marker and then is stuck" {
+  items: List<Row> = [row("c", 300), row("a", 100), row("b", 200)]
+  first = poll(start(), items, :unordered, is_full: true, cap: 2)
+  expect outcome(first) == "new a1, new b1; more from 0"
+  second = poll(first.marker, items, :unordered, is_full: true, cap: 2)
+  expect outcome(second) == "new c1; more from 0"
+  expect poll(second.marker, items, :unordered, is_full: true, cap: 2) fails Stuck { at: at(0) }
 }
 
 test "a cap that falls in the future hides no late arrival" {
@@ -716,6 +775,29 @@ test "the horizon waits for a capped page only if it's the first, and more can f
 
   reaching_back = rows[..3].reversed() + [row("z", -1)]
   expect next_step(poll(start(), reaching_back, :newest_first, "4", cap: 2)) == "more from 140"
+}
+
+test "the horizon waits for a capped first page after a dropped token too" {
+  first = poll(start(), [row("a", 100), row("b", 200)], :oldest_first, "A")
+  expect shown(first) == "new a1, new b1"
+
+  items: List<Row> = [row("b", 200), row("c", 300), row("d", 400)]
+  second = poll(dropped(first.marker), items, :oldest_first, "B", cap: 1)
+  expect outcome(second) == "new c1; more from 200" and second.marker.horizon == at(140)
+  third = poll(second.marker, items, :oldest_first, "B", cap: 1)
+  expect outcome(third) == "new d1; more from 400, page B asked from 200"
+  expect third.marker.horizon == at(340)
+}
+
+test "a capped page that's asked for again counts what it has delivered as too old" {
+  rows = six_rows()
+  first = poll(start(), rows[..3], :oldest_first, "A")
+  expect shown(first) == "new a1, new b1, new c1"
+  second = poll(first.marker, rows[3..], :oldest_first, cap: 2)
+  expect outcome(second) == "new d1, new e1; more from 440, page A asked from 0"
+  expect second.too_old == 0
+  last = poll(second.marker, rows[3..], :oldest_first, cap: 2)
+  expect outcome(last) == "new f1; done from 540" and last.too_old == 1
 }
 
 // The page that a marker asks for, from an oldest-first source whose token is an offset.
