@@ -178,13 +178,9 @@ pub fn stays_small(row: Row, start: Moment, rounds: [Round]) -> ProofOnly<Bool> 
 
     spec may_lack_first = fetch.may_lack(marker.fetch_from(), other => other.time)
     spec is_forgotten = batch.marker.remembered(key) is none
-    spec is_capped = has_left_out(fetch, marker, batch)
-    spec waits = is_capped
-      and fetch.order is :oldest_first
-      and fetch.has_token()
-      and marker.next_page() is none
+    spec begins_pages = fetch.begins_pages(marker)
     spec last = batch.deliveries.size - 1
-    spec latest = if is_capped and last >= 0 {
+    spec latest = if is_capped(fetch, marker, batch) and last >= 0 {
       min(batch.deliveries[last].item.time, started_at)
     } else {
       started_at
@@ -201,9 +197,12 @@ pub fn stays_small(row: Row, start: Moment, rounds: [Round]) -> ProofOnly<Bool> 
         or row.is_among(fetched, since: min(other.time, latest) - round.lookback)
     }
 
-    spec has_stayed_small =
-      has_stayed_small and (may_lack_first or waits or is_forgotten or is_recent)
-    spec run_started_at = if is_capped {
+    spec has_stayed_small = has_stayed_small
+      and (may_lack_first
+        or (is_capped(fetch, marker, batch) and begins_pages)
+        or is_forgotten
+        or is_recent)
+    spec run_started_at = if is_capped(fetch, marker, batch) {
       run_started_at
     } else if batch.has_more {
       started_at
@@ -462,14 +461,14 @@ proof fn is_still_sought(
       each => each.id,
       each => each.time,
       each => each.version,
-    ) and has_left_out(fetch, marker, batch)
+    ) and is_capped(fetch, marker, batch)
   }
 
   prove batch.marker.remembered((row.id, row.version)) is none
   prove batch.marker.horizon <= row.time by { cases fetch.items.has(row) }
 }
 
-spec fn has_left_out(
+spec fn is_capped(
   fetch: Fetch<Row>,
   marker: Marker<Text, Int>,
   batch: Batch<Row, Text, Int>,
@@ -553,7 +552,7 @@ spec fn Job.is_on_track(self, row: Row, shown_at: Moment) -> Bool {
     and if @kept is some(fetch) { @may_pass(fetch, row, shown_at) } else { true }
 }
 
-// The row is unseen, and either the next fetch asks for it, or it's behind a sweep that began
+// The row is unseen, and either the next fetch asks for it, or it's behind a run that began
 // before it showed up, which is too early to bring the horizon past it.
 spec fn will_find(marker: Marker<Text, Int>, row: Row, shown_at: Moment) -> Bool {
   marker.is_unseen((row.id, row.version), row.time)

@@ -24,17 +24,22 @@ pub type Marker<Id: Key + Copy + Owned, Version: Key + Copy + Owned> {
   // The versions that have been delivered, each with the latest timestamp that it was seen with.
   seen: Map<(Id, Version), Moment>,
   // This is none unless a run of full fetches is under way.
-  sweep: Sweep?,
+  run: Run?,
 }
   claim every _, time in @seen { time >= @horizon }, "remembers an item from before its horizon"
-  claim if @sweep is some(sweep) { sweep.resume_at >= @horizon }, "resumes before its horizon"
+  claim if @run is some(run) { run.resume_at >= @horizon }, "resumes before its horizon"
 
-pub Marker<Id: Json + Key + Copy + Owned, Version: Json + Key + Copy + Owned> is Json
+// A run was once called a sweep. That word is left only where users depend on it: in saved markers,
+// and in the name of `Marker.sweep_start`.
+pub Marker<Id: Json + Key + Copy + Owned, Version: Json + Key + Copy + Owned> is Json {
+  run as "sweep"
+}
+
 Marker is Equal
 
 // A run of full fetches, each of which starts where the last one was cut off. Starting each from
 // the horizon would get nowhere once the lookback period held more items than one fetch does.
-data Sweep {
+data Run {
   started_at: Moment,
   resume_at: Moment,
   // This is none until one of its fetches has a token.
@@ -121,24 +126,24 @@ pub fn Marker.new(start: Moment) -> Marker<Id, Version> {
   claim result.horizon == start and result.fetch_from() == start and result.seen.is_empty()
   claim result.next_page() is none
 
-  Marker { horizon: start, seen: Map(), sweep: none }
+  Marker { horizon: start, seen: Map(), run: none }
 }
 
 // Unless there's a next page, a fetch has to ask for the items whose timestamp is at or after this.
-pub fn Marker.fetch_from(self) -> Moment { @sweep?.resume_at else @horizon }
+pub fn Marker.fetch_from(self) -> Moment { @run?.resume_at else @horizon }
 
 // The page to fetch next, if the last fetch left a token.
-pub fn Marker.next_page(self) -> NextPage? { @sweep?.paging?.next_page }
+pub fn Marker.next_page(self) -> NextPage? { @run?.paging?.next_page }
 
 // Gives up on the next page, as when its token has expired. Ask for a first page from
 // `fetch_from()`.
 pub fn Marker.drop_token(edit self) {
   claim @next_page() is none
   claim @horizon == old @horizon and identical(@seen, old @seen)
-  claim @fetch_from() == (old self).fetch_from() and @sweep?.started_at == (old @sweep)?.started_at
+  claim @fetch_from() == (old self).fetch_from() and @run?.started_at == (old @run)?.started_at
   claim @is_paging() == (old self).is_paging() and @pages_reached() == (old self).pages_reached()
 
-  if edit @sweep is some(sweep) and edit sweep.paging is some(paging) { paging.next_page = none }
+  if edit @run is some(run) and edit run.paging is some(paging) { paging.next_page = none }
 }
 
 // Picks the versions that haven't been delivered out of a fetch, which is `marker.next_page()` if
@@ -306,7 +311,7 @@ pub fn pick<Item: Copy + Owned, Id: Key + Copy + Owned, Version: Key + Copy + Ow
   claim if succeeds and may_lack_first {
     result.marker.horizon == marker.horizon
       and result.marker.fetch_from() == marker.fetch_from()
-      and (result.marker.is_paging() or result.marker.sweep == marker.sweep)
+      and (result.marker.is_paging() or result.marker.run == marker.run)
   }
 
   // Any other brings the horizon up to date, and the last of a run's pages does so for them all.
@@ -329,14 +334,12 @@ pub fn pick<Item: Copy + Owned, Id: Key + Copy + Owned, Version: Key + Copy + Ow
   }
 
   // The marker also stays for a capped first page of an oldest-first source that has more pages.
-  spec begins_pages =
-    fetch.order is :oldest_first and fetch.has_token() and marker.next_page() is none
-  claim if is_capped and begins_pages {
+  claim if is_capped and fetch.begins_pages(marker) {
     result.marker.horizon == marker.horizon and result.marker.fetch_from() == marker.fetch_from()
   }
 
   // Any other capped fetch counts only up to its last delivery.
-  claim if is_capped and not may_lack_first and not begins_pages {
+  claim if is_capped and not may_lack_first and not fetch.begins_pages(marker) {
     every time: Moment {
       if fetch.has_reached(time, marker, timestamp) {
         every each in result.deliveries {
@@ -363,7 +366,7 @@ pub fn pick<Item: Copy + Owned, Id: Key + Copy + Owned, Version: Key + Copy + Ow
   }
 
   claim if is_capped {
-    result.marker.sweep?.started_at == marker.sweep?.started_at
+    result.marker.run?.started_at == marker.run?.started_at
       and result.marker.is_paging() == marker.is_paging()
       and result.marker.pages_reached() == marker.pages_reached()
   }
@@ -375,7 +378,7 @@ pub fn pick<Item: Copy + Owned, Id: Key + Copy + Owned, Version: Key + Copy + Ow
       result.marker.fetch_from() >= marker.fetch_from()
         and fetch.may_lack(result.marker.fetch_from(), timestamp)
     } else {
-      result.marker.sweep is none and result.marker.fetch_from() == result.marker.horizon
+      result.marker.run is none and result.marker.fetch_from() == result.marker.horizon
     }
   }
 
@@ -398,7 +401,7 @@ pub fn pick<Item: Copy + Owned, Id: Key + Copy + Owned, Version: Key + Copy + Ow
 
   // Such a run keeps its start, and the newest timestamp that any of its pages has reached.
   claim if succeeds and not is_capped and result.marker.is_paging() {
-    result.marker.sweep?.started_at == marker.sweep_start(fetch.started_at)
+    result.marker.run?.started_at == marker.sweep_start(fetch.started_at)
   }
 
   claim if succeeds and not is_capped and result.marker.is_paging() {
@@ -415,22 +418,22 @@ pub fn pick<Item: Copy + Owned, Id: Key + Copy + Owned, Version: Key + Copy + Ow
 
   var next = copy marker
   items = fetch.in_delivery_order(timestamp)
-  (deliveries, has_left_out) =
-    next.deliver(items, fetch.started_at, cap, identity, timestamp, version)
-  prove has_left_out == marker.has_waiting(fetch.items, deliveries, identity, timestamp, version)
-  prove every index, each in deliveries {
+  picked = next.deliver(items, fetch.started_at, cap, identity, timestamp, version)
+  prove picked.is_capped
+    == marker.has_waiting(fetch.items, picked.deliveries, identity, timestamp, version)
+  prove every index, each in picked.deliveries {
     any place, item in fetch.items {
       identical(each.item, item) and every other_place, other in fetch.items {
         if fetch.is_ahead(other_place, place, timestamp) {
-          not marker.is_waiting(other, deliveries[..index], identity, timestamp, version)
+          not marker.is_waiting(other, picked.deliveries[..index], identity, timestamp, version)
         }
       }
     }
   }
 
   prove every item in fetch.items {
-    if marker.is_waiting(item, deliveries, identity, timestamp, version) {
-      has_left_out and not next.seen.has((identity(item), version(item)))
+    if marker.is_waiting(item, picked.deliveries, identity, timestamp, version) {
+      picked.is_capped and not next.seen.has((identity(item), version(item)))
     } else {
       next.rules_out((identity(item), version(item)), timestamp(item))
     }
@@ -440,7 +443,7 @@ pub fn pick<Item: Copy + Owned, Id: Key + Copy + Owned, Version: Key + Copy + Ow
   token = Token.of(fetch.next_token else "")
   covered = coverage(times, marker.fetch_from(), fetch.is_full or token is not none, fetch.order)
   is_new_token = token is not none and token != marker.next_page()?.token
-  if covered is :nothing and deliveries.is_empty() and not is_new_token {
+  if covered is :nothing and picked.deliveries.is_empty() and not is_new_token {
     fail Stuck { at: marker.fetch_from() }
   }
 
@@ -452,7 +455,7 @@ pub fn pick<Item: Copy + Owned, Id: Key + Copy + Owned, Version: Key + Copy + Ow
 
   prove (token is not none) == fetch.has_token()
   prove (covered is :nothing) == fetch.may_lack(marker.fetch_from(), timestamp)
-  if has_left_out {
+  if picked.is_capped {
     // The rest have to be fetched again, so the marker keeps its run and its token. The horizon
     // still follows the deliveries, or the marker would come to hold the whole backlog.
     can_move = match covered {
@@ -463,26 +466,26 @@ pub fn pick<Item: Copy + Owned, Id: Key + Copy + Owned, Version: Key + Copy + Ow
       :nothing => false
     }
 
-    if can_move and reached is some(newest) and deliveries.last() is some(last) {
-      prove every each in deliveries { timestamp(each.item) <= timestamp(last.item) }
+    if can_move and reached is some(newest) and picked.deliveries.last() is some(last) {
+      prove every each in picked.deliveries { timestamp(each.item) <= timestamp(last.item) }
       prove every item in fetch.items {
-        if marker.is_waiting(item, deliveries, identity, timestamp, version) {
+        if marker.is_waiting(item, picked.deliveries, identity, timestamp, version) {
           timestamp(item) >= timestamp(last.item)
         }
       }
 
       done = min(newest, timestamp(last.item))
-      next.move_horizon(min(done, marker.sweep?.started_at else done) - lookback)
+      next.move_horizon(min(done, marker.run?.started_at else done) - lookback)
     }
   } else {
     next.advance(covered, reached, token, fetch.started_at, lookback)
   }
 
   Batch {
-    deliveries,
+    deliveries: picked.deliveries,
     marker: next,
     too_old: times.count(time => time < marker.horizon),
-    has_more: has_left_out or covered is not :everything,
+    has_more: picked.is_capped or covered is not :everything,
   }
 }
 
@@ -527,8 +530,14 @@ fn Fetch.in_delivery_order<Item: Copy + Owned>(
   items
 }
 
+data Picked<Item: Owned> {
+  deliveries: List<Delivery<Item>>,
+  // Whether the cap left some out.
+  is_capped: Bool,
+}
+
 // Remembers the items, and returns those whose version wasn't remembered already. Any of those
-// that are beyond the cap stay unseen, and it also returns whether there were some.
+// that are beyond the cap stay unseen.
 fn Marker.deliver<Id: Key + Copy + Owned, Version: Key + Copy + Owned, Item: Copy + Owned>(
   edit self,
   items: [Item],
@@ -537,21 +546,20 @@ fn Marker.deliver<Id: Key + Copy + Owned, Version: Key + Copy + Owned, Item: Cop
   identity: pure fn(Item) -> Id,
   timestamp: pure fn(Item) -> Moment,
   version: pure fn(Item) -> Version,
-) -> (List<Delivery<Item>>, Bool) {
+) -> Picked<Item> {
   proved require items.map(timestamp).is_sorted()
 
-  spec delivered = result.0
-  spec is_capped = result.1
+  spec delivered = result.deliveries
 
-  claim is_capped
+  claim result.is_capped
     == items.any(item => (old self).is_waiting(item, delivered, identity, timestamp, version))
   claim if cap is some(most) { delivered.size <= most }
-  claim if is_capped { delivered.size == cap }
+  claim if result.is_capped { delivered.size == cap }
 
   claim delivered.is_empty()
     == not items.any(item => (old self).is_unseen((identity(item), version(item)), timestamp(item)))
 
-  claim @horizon == old @horizon and identical(@sweep, old @sweep) and @follows(old self)
+  claim @horizon == old @horizon and identical(@run, old @run) and @follows(old self)
   claim every item in items {
     if (old self).is_waiting(item, delivered, identity, timestamp, version) {
       not @seen.has((identity(item), version(item)))
@@ -575,7 +583,7 @@ fn Marker.deliver<Id: Key + Copy + Owned, Version: Key + Copy + Owned, Item: Cop
     )
 
     copies = delivered.count(each => (identity(each.item), version(each.item)) == key)
-    (is_capped and copies == 0) or copies == if is_due { 1 } else { 0 }
+    (result.is_capped and copies == 0) or copies == if is_due { 1 } else { 0 }
   }
 
   claim every at, each in delivered {
@@ -598,23 +606,23 @@ fn Marker.deliver<Id: Key + Copy + Owned, Version: Key + Copy + Owned, Item: Cop
   }
 
   var known = @known_items(now)
-  var deliveries = List<Delivery<Item>>(), has_left_out = false
+  var deliveries = List<Delivery<Item>>(), is_capped = false
   for index, item in items {
-    invariant @horizon == old @horizon and identical(@sweep, old @sweep) and @follows(old self)
+    invariant @horizon == old @horizon and identical(@run, old @run) and @follows(old self)
     invariant every _, time in @seen { time >= @horizon }
     invariant every done in items[..index] {
       @rules_out((identity(done), version(done)), timestamp(done))
-        or (has_left_out and @is_unseen((identity(done), version(done)), timestamp(done)))
+        or (is_capped and @is_unseen((identity(done), version(done)), timestamp(done)))
     }
 
     invariant if cap is some(most) { deliveries.size <= most }
-    invariant if has_left_out {
+    invariant if is_capped {
       deliveries.size == cap
         and items[..index].any(done => @is_unseen((identity(done), version(done)), timestamp(done)))
     }
 
     invariant every key: (Id, Version) {
-      (has_left_out and not @seen.has(key))
+      (is_capped and not @seen.has(key))
         or @seen.has(key)
           == ((old @seen).has(key)
             or items[..index].any(
@@ -680,7 +688,7 @@ fn Marker.deliver<Id: Key + Copy + Owned, Version: Key + Copy + Owned, Item: Cop
       @seen[key] = max(earlier, time)
     } else if deliveries.size == cap {
       // This can't end the loop, since a later item may re-date a version that's remembered.
-      has_left_out = true
+      is_capped = true
     } else {
       kind: Kind = if known.has(key.0) { :changed } else { :new }
       is_outdated = time < known.get_or_insert(key.0, @horizon)
@@ -695,7 +703,7 @@ fn Marker.deliver<Id: Key + Copy + Owned, Version: Key + Copy + Owned, Item: Cop
     }
   }
 
-  (deliveries, has_left_out)
+  Picked { deliveries, is_capped }
 }
 
 // Each item that's remembered, with the timestamp before which a version of it is outdated. A
@@ -789,26 +797,22 @@ fn Marker.advance(
   claim @horizon <= max(old @horizon, fetch_started_at - lookback)
   claim @is_paging()
     == (covered is not :everything and (token is not none or (old self).is_paging()))
-  claim if covered is :nothing and not @is_paging() { identical(@sweep, old @sweep) }
-  claim if @is_paging() {
-    @sweep?.started_at == (old self).sweep_start(fetch_started_at)
-  }
+  claim if covered is :nothing and not @is_paging() { identical(@run, old @run) }
+  claim if @is_paging() { @run?.started_at == (old self).sweep_start(fetch_started_at) }
 
-  // Late arrivals can land behind a sweep while it runs. Counting the lookback period from the
-  // sweep's first fetch keeps them ahead of the horizon, where the next sweep finds them.
-  started_at = min(fetch_started_at, @sweep?.started_at else fetch_started_at)
+  // Late arrivals can land behind a run while it goes on. Counting the lookback period from the
+  // run's first fetch keeps them ahead of the horizon, where the next poll finds them.
+  started_at = min(fetch_started_at, @run?.started_at else fetch_started_at)
   paging = @paging_after(token, reached)
   var newest = reached
   match covered {
     :everything => {
       if paging is some(pages) { newest = pages.reached }
-      @sweep = none
+      @run = none
     }
-    :before(resume_at) => @sweep = Sweep { started_at, resume_at, paging }
+    :before(resume_at) => @run = Run { started_at, resume_at, paging }
     :nothing => {
-      if paging is not none {
-        @sweep = Sweep { started_at, resume_at: @fetch_from(), paging }
-      }
+      if paging is not none { @run = Run { started_at, resume_at: @fetch_from(), paging } }
 
       return
     }
@@ -821,8 +825,7 @@ fn Marker.advance(
 fn Marker.move_horizon(edit self, to: Moment) {
   claim @horizon == max(old @horizon, to) and @follows(old self)
   claim @fetch_from() == max((old self).fetch_from(), @horizon)
-  claim @sweep?.started_at == (old @sweep)?.started_at
-    and identical(@sweep?.paging, (old @sweep)?.paging)
+  claim @run?.started_at == (old @run)?.started_at and identical(@run?.paging, (old @run)?.paging)
   claim every key, time in @seen { (old @seen).get(key) == time }
   claim every key: (Id, Version) {
     if @seen.has(key) { (old @seen).has(key) }
@@ -831,12 +834,12 @@ fn Marker.move_horizon(edit self, to: Moment) {
   horizon = max(@horizon, to)
   @horizon = horizon
   @seen.retain((_, time) => time >= horizon)
-  if edit @sweep is some(sweep) { sweep.resume_at = max(sweep.resume_at, horizon) }
+  if edit @run is some(run) { run.resume_at = max(run.resume_at, horizon) }
 }
 
-// What a sweep knows of its pages after one more fetch.
+// What a run knows of its pages after one more fetch.
 fn Marker.paging_after(self, token: Token?, reached: Moment?) -> Paging? {
-  paging = @sweep?.paging
+  paging = @run?.paging
   if paging is none and token is none { return none }
 
   asked_from = @next_page()?.asked_from else @fetch_from()
@@ -864,6 +867,14 @@ pub spec fn Fetch.may_lack(self, time: Moment, timestamp: pure fn(Item) -> Momen
     :newest_first => times.all(fetched => fetched >= time) or not times.reversed().is_sorted()
     :unordered => true
   }
+}
+
+// Whether a fetch is the first page of an oldest-first source that has more pages.
+internal spec fn Fetch.begins_pages<Item: Owned, Id: Key + Copy + Owned, Version: Key + Copy + Owned>(
+  self,
+  marker: Marker<Id, Version>,
+) -> Bool {
+  @order is :oldest_first and @has_token() and marker.next_page() is none
 }
 
 // Whether the item at one place in a fetch counts as older than the item at another.
@@ -896,8 +907,8 @@ pub spec fn Fetch.has_reached<Item: Owned, Id: Key + Copy + Owned, Version: Key 
 
 // When the run of full fetches began that a fetch continues, or else when the fetch itself did.
 pub spec fn Marker.sweep_start(self, fetch_started_at: Moment) -> Moment {
-  if @sweep is some(sweep) and sweep.started_at < fetch_started_at {
-    sweep.started_at
+  if @run is some(run) and run.started_at < fetch_started_at {
+    run.started_at
   } else {
     fetch_started_at
   }
@@ -908,10 +919,10 @@ pub spec fn Marker.holds_token(self, token: Text?) -> Bool {
 }
 
 // Whether a run of full fetches is under way that has had a token.
-pub spec fn Marker.is_paging(self) -> Bool { @sweep?.paging is not none }
+pub spec fn Marker.is_paging(self) -> Bool { @run?.paging is not none }
 
 // The newest timestamp that the pages of that run have reached so far.
-pub spec fn Marker.pages_reached(self) -> Moment? { @sweep?.paging?.reached }
+pub spec fn Marker.pages_reached(self) -> Moment? { @run?.paging?.reached }
 
 // The timestamp by which a version is remembered, if it is.
 pub spec fn Marker.remembered(self, key: (Id, Version)) -> Moment? { @seen.get(key) }
@@ -945,7 +956,8 @@ pub spec fn Marker.is_waiting<Id: Key + Copy + Owned, Version: Key + Copy + Owne
     and not deliveries.any(each => (identity(each.item), version(each.item)) == key)
 }
 
-// Whether any of the items is waiting in that way.
+// Whether any of the items is waiting in that way. Given a fetch's items and all its deliveries,
+// this says that the cap left some out, which is called `is_capped` everywhere else.
 pub spec fn Marker.has_waiting<Id: Key + Copy + Owned, Version: Key + Copy + Owned, Item: Owned>(
   self,
   items: [Item],

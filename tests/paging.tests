@@ -139,8 +139,10 @@ fn World.pass(edit self, fetch: Fetch<Row>) -> Bool {
     @capped_batches += 1
 
     // The lookback period waits for the rest of a first page whose token the marker will take.
-    waits = not is_last and fetch.next_token is not none and @next_page is none
-    if (is_last or can_move) and not waits { @move_up_to(fetch, expected[expected.size - 1].item) }
+    begins_pages = not is_last and fetch.next_token is not none and @next_page is none
+    if (is_last or can_move) and not begins_pages {
+      @move_up_to(fetch, expected[expected.size - 1].item)
+    }
   } else {
     @move_on(fetch, is_last, can_move)
   }
