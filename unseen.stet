@@ -419,6 +419,25 @@ pub fn pick<Item: Copy + Owned, Id: Key + Copy + Owned, Version: Key + Copy + Ow
   var next = copy marker
   items = fetch.in_delivery_order(timestamp)
   picked = next.deliver(items, fetch.started_at, cap, identity, timestamp, version)
+  spec unmoved = next
+
+  times = fetch.items.map(timestamp)
+  token = Token.of(fetch.next_token else "")
+  covered = coverage(times, marker.fetch_from(), fetch.is_full or token is not none, fetch.order)
+  is_new_token = token is not none and token != marker.next_page()?.token
+  if covered is :nothing and picked.deliveries.is_empty() and not is_new_token {
+    fail Stuck { at: marker.fetch_from() }
+  }
+
+  reached = marker.newest_reached(times, fetch.started_at)
+  if picked.is_capped {
+    last = timestamp(picked.deliveries[picked.deliveries.size - 1].item)
+    next.advance_capped(covered, reached, token, fetch.started_at, lookback, last)
+  } else {
+    next.advance(covered, reached, token, fetch.started_at, lookback)
+  }
+
+  // These steps put what the helpers found in the claims' terms.
   prove picked.is_capped
     == marker.has_waiting(fetch.items, picked.deliveries, identity, timestamp, version)
   prove every index, each in picked.deliveries {
@@ -433,21 +452,22 @@ pub fn pick<Item: Copy + Owned, Id: Key + Copy + Owned, Version: Key + Copy + Ow
 
   prove every item in fetch.items {
     if marker.is_waiting(item, picked.deliveries, identity, timestamp, version) {
-      picked.is_capped and not next.seen.has((identity(item), version(item)))
+      picked.is_capped and not unmoved.seen.has((identity(item), version(item)))
     } else {
-      next.rules_out((identity(item), version(item)), timestamp(item))
+      unmoved.rules_out((identity(item), version(item)), timestamp(item))
     }
   }
 
-  times = fetch.items.map(timestamp)
-  token = Token.of(fetch.next_token else "")
-  covered = coverage(times, marker.fetch_from(), fetch.is_full or token is not none, fetch.order)
-  is_new_token = token is not none and token != marker.next_page()?.token
-  if covered is :nothing and picked.deliveries.is_empty() and not is_new_token {
-    fail Stuck { at: marker.fetch_from() }
+  prove every item in fetch.items {
+    if marker.is_waiting(item, picked.deliveries, identity, timestamp, version) {
+      every each in picked.deliveries { timestamp(each.item) <= timestamp(item) }
+    }
   }
 
-  reached = marker.newest_reached(times, fetch.started_at)
+  prove every each in picked.deliveries {
+    timestamp(each.item) <= timestamp(picked.deliveries[picked.deliveries.size - 1].item)
+  }
+
   prove if reached is some(time) { fetch.has_reached(time, marker, timestamp) }
   prove every time: Moment {
     if fetch.has_reached(time, marker, timestamp) { reached is some(newest) and newest >= time }
@@ -455,31 +475,6 @@ pub fn pick<Item: Copy + Owned, Id: Key + Copy + Owned, Version: Key + Copy + Ow
 
   prove (token is not none) == fetch.has_token()
   prove (covered is :nothing) == fetch.may_lack(marker.fetch_from(), timestamp)
-  if picked.is_capped {
-    // The rest have to be fetched again, so the marker keeps its run and its token. The horizon
-    // still follows the deliveries, or the marker would come to hold the whole backlog.
-    can_move = match covered {
-      :everything => true
-      // A first page may be passed again, and `fetch_from()` is the only record of where it was
-      // asked from until the marker takes its token.
-      :before(_) => token is none or marker.next_page() is not none
-      :nothing => false
-    }
-
-    if can_move and reached is some(newest) and picked.deliveries.last() is some(last) {
-      prove every each in picked.deliveries { timestamp(each.item) <= timestamp(last.item) }
-      prove every item in fetch.items {
-        if marker.is_waiting(item, picked.deliveries, identity, timestamp, version) {
-          timestamp(item) >= timestamp(last.item)
-        }
-      }
-
-      done = min(newest, timestamp(last.item))
-      next.move_horizon(min(done, marker.run?.started_at else done) - lookback)
-    }
-  } else {
-    next.advance(covered, reached, token, fetch.started_at, lookback)
-  }
 
   Batch {
     deliveries: picked.deliveries,
@@ -800,9 +795,7 @@ fn Marker.advance(
   claim if covered is :nothing and not @is_paging() { identical(@run, old @run) }
   claim if @is_paging() { @run?.started_at == (old self).sweep_start(fetch_started_at) }
 
-  // Late arrivals can land behind a run while it goes on. Counting the lookback period from the
-  // run's first fetch keeps them ahead of the horizon, where the next poll finds them.
-  started_at = min(fetch_started_at, @run?.started_at else fetch_started_at)
+  started_at = @run_start(fetch_started_at)
   paging = @paging_after(token, reached)
   var newest = reached
   match covered {
@@ -819,6 +812,34 @@ fn Marker.advance(
   }
 
   @move_horizon(min(started_at, newest else return) - lookback)
+}
+
+// Stands in for `advance` when the cap left some out, and the last delivery was dated `last`. The
+// rest have to be fetched again, so the marker keeps its run and its token. The horizon still
+// follows the deliveries, or the marker would come to hold the whole backlog.
+fn Marker.advance_capped(
+  edit self,
+  covered: Coverage,
+  reached: Moment?,
+  token: Token?,
+  fetch_started_at: Moment,
+  lookback: Lookback,
+  last: Moment,
+) {
+  // A first page may be passed again, and `fetch_from()` is the only record of where it was asked
+  // from until the marker takes its token.
+  begins_pages = covered is :before(_) and token is not none and @next_page() is none
+  if begins_pages or covered is :nothing { return }
+
+  done = min(last, reached else return)
+  @move_horizon(min(@run_start(fetch_started_at), done) - lookback)
+}
+
+// When a fetch's run began, or else when the fetch itself did. Late arrivals can land behind a run
+// while it goes on. Counting the lookback period from no later than this keeps them ahead of the
+// horizon, where the next poll finds them.
+fn Marker.run_start(self, fetch_started_at: Moment) -> Moment {
+  min(fetch_started_at, @run?.started_at else fetch_started_at)
 }
 
 // Moves the horizon, though never back. What's behind it is forgotten, and no longer asked for.
