@@ -158,77 +158,62 @@ pub fn pick<Item: Copy + Owned, Id: Key + Copy + Owned, Version: Key + Copy + Ow
   version: pure fn(Item) -> Version,
   cap: Cap? = none,
 ) -> Batch<Item, Id, Version> fails Stuck {
-  // A batch never holds more than its cap, and leaves something out only if it holds that many.
+  // The claims use these names, and the definitions at the end of this file.
+  spec delivered = result.deliveries
+  spec after = result.marker
   spec is_capped =
-    succeeds and marker.has_waiting(fetch.items, result.deliveries, identity, timestamp, version)
-  claim if succeeds and cap is some(most) { result.deliveries.size <= most }
+    succeeds and marker.has_waiting(fetch.items, delivered, identity, timestamp, version)
+  spec is_uncapped = succeeds and not is_capped
+  spec may_lack_first = fetch.may_lack(marker.fetch_from(), timestamp)
+  spec has_new_token = fetch.has_token() and not marker.holds_token(fetch.next_token)
+  spec run_start = marker.sweep_start(fetch.started_at)
+
+  // ## What's delivered
+
+  // Each unseen version is delivered once, unless the cap leaves it out, and no other version is.
+  claim if succeeds {
+    every key: (Id, Version) {
+      is_due = fetch.items.any(
+        item => (identity(item), version(item)) == key and marker.is_unseen(key, timestamp(item))
+      )
+
+      copies = delivered.count(each => (identity(each.item), version(each.item)) == key)
+      is_left_out =
+        copies == 0 and marker.has_waiting(fetch.items, delivered, identity, timestamp, version)
+      is_left_out or copies == if is_due { 1 } else { 0 }
+    }
+  }
+
+  // A batch never holds more than its cap, and leaves something out only if it holds that many.
+  claim if succeeds and cap is some(most) { delivered.size <= most }
   claim if is_capped {
-    cap is some(most) and result.deliveries.size == most and result.has_more
+    cap is some(most) and delivered.size == most and result.has_more
   }
 
-  // Unless it does, each unseen version is delivered once.
-  claim if succeeds and not is_capped {
-    every key: (Id, Version) {
-      is_due = fetch.items.any(
-        item => (identity(item), version(item)) == key and marker.is_unseen(key, timestamp(item))
-      )
-
-      copies = result.deliveries.count(each => (identity(each.item), version(each.item)) == key)
-      copies == if is_due { 1 } else { 0 }
-    }
-  }
-
-  // None is ever delivered twice, and nothing else is delivered.
+  // The deliveries are items of the fetch. They come oldest first, and ties go by its order.
   claim if succeeds {
-    every key: (Id, Version) {
-      is_due = fetch.items.any(
-        item => (identity(item), version(item)) == key and marker.is_unseen(key, timestamp(item))
-      )
-
-      copies = result.deliveries.count(each => (identity(each.item), version(each.item)) == key)
-      copies <= if is_due { 1 } else { 0 }
-    }
-  }
-
-  claim if succeeds {
-    every each in result.deliveries {
+    every each in delivered {
       any item in fetch.items { identical(each.item, item) }
     }
   }
 
-  // They come oldest first.
+  claim if succeeds { delivered.map(each => timestamp(each.item)).is_sorted() }
   claim if succeeds {
-    result.deliveries.map(each => timestamp(each.item)).is_sorted()
+    fetch.keeps_its_order(delivered, marker, identity, timestamp, version)
   }
 
-  // None overtakes an unseen version that's ahead of it, even if they tie. So a version that's
-  // listed more than once is delivered at its first place.
+  // A delivery is a change exactly when its item was remembered, or has just been delivered.
   claim if succeeds {
-    every index, each in result.deliveries {
-      any place, item in fetch.items {
-        identical(each.item, item) and every other_place, other in fetch.items {
-          if fetch.is_ahead(other_place, place, timestamp) {
-            not marker.is_waiting(other, result.deliveries[..index], identity, timestamp, version)
-          }
-        }
-      }
-    }
-  }
-
-  // One is a change exactly when its item was remembered, or has just been delivered.
-  claim if succeeds {
-    every index, each in result.deliveries {
+    every index, each in delivered {
+      id = identity(each.item)
       (each.kind is :changed)
-        == (marker.knows(identity(each.item))
-          or result.deliveries[..index].any(
-            earlier => identity(earlier.item) == identity(each.item)
-          ))
+        == (marker.knows(id) or delivered[..index].any(earlier => identity(earlier.item) == id))
     }
   }
 
-  // One is outdated exactly when a later version was remembered, which isn't in the future.
+  // It's outdated exactly when a later version was remembered, which isn't in the future.
   claim if succeeds {
-    every each in result.deliveries {
+    every each in delivered {
       each.is_outdated
         == marker.knows_later(identity(each.item), timestamp(each.item), fetch.started_at)
     }
@@ -239,33 +224,35 @@ pub fn pick<Item: Copy + Owned, Id: Key + Copy + Owned, Version: Key + Copy + Ow
     result.too_old == fetch.items.count(item => timestamp(item) < marker.horizon)
   }
 
-  // What the cap left out stays unseen, and is still asked for. All else that was fetched counts as
-  // seen from now on, and so does all that did before.
+  // ## What the marker remembers
+
+  // All that counted as seen still does.
+  claim if succeeds { after.follows(marker) }
+
+  // So does all that was fetched, except that what the cap left out is unseen and still asked for.
   claim if succeeds {
     every item in fetch.items {
       key = (identity(item), version(item))
-      if marker.is_waiting(item, result.deliveries, identity, timestamp, version) {
-        result.marker.is_unseen(key, timestamp(item))
-          and result.marker.fetch_from() <= max(marker.fetch_from(), timestamp(item))
+      if marker.is_waiting(item, delivered, identity, timestamp, version) {
+        after.is_unseen(key, timestamp(item))
+          and after.fetch_from() <= max(marker.fetch_from(), timestamp(item))
       } else {
-        result.marker.rules_out(key, timestamp(item))
+        after.rules_out(key, timestamp(item))
       }
     }
   }
 
-  claim if succeeds { result.marker.follows(marker) }
-
   // Nothing is remembered without being delivered.
   claim if succeeds {
-    every key, _ in result.marker.seen {
+    every key, _ in after.seen {
       marker.seen.has(key)
-        or result.deliveries.any(each => (identity(each.item), version(each.item)) == key)
+        or delivered.any(each => (identity(each.item), version(each.item)) == key)
     }
   }
 
   // A version is only remembered by a timestamp that it was fetched with.
   claim if succeeds {
-    every key, time in result.marker.seen {
+    every key, time in after.seen {
       marker.seen.get(key) == time
         or fetch.items.any(
           item => (identity(item), version(item)) == key and timestamp(item) == time
@@ -273,153 +260,150 @@ pub fn pick<Item: Copy + Owned, Id: Key + Copy + Owned, Version: Key + Copy + Ow
     }
   }
 
-  // The marker never passes a timestamp whose items may have been cut off.
-  claim if succeeds {
-    every time: Moment {
-      if time >= marker.fetch_from() and fetch.may_lack(time, timestamp) {
-        result.has_more and result.marker.horizon <= result.marker.fetch_from() <= time
-      }
-    }
-  }
+  // ## Progress, and being stuck
 
-  // It's stuck exactly when nothing is unseen, there's no new token, and even the first timestamp
-  // may have been cut off.
+  // A fetch is stuck exactly when nothing is unseen, there's no new token, and even the first
+  // timestamp may have been cut off.
   spec has_unseen =
     fetch.items.any(item => marker.is_unseen((identity(item), version(item)), timestamp(item)))
-  spec has_new_token = fetch.has_token() and not marker.holds_token(fetch.next_token)
-  claim fails
-    == (not has_unseen and not has_new_token and fetch.may_lack(marker.fetch_from(), timestamp))
+  claim fails == (not has_unseen and not has_new_token and may_lack_first)
   claim if fails Stuck { at } { at == marker.fetch_from() }
 
   // A caller that's told to fetch again has always made progress.
   claim if succeeds and result.has_more {
-    result.deliveries.size > 0 or result.marker.fetch_from() > marker.fetch_from() or has_new_token
+    delivered.size > 0 or after.fetch_from() > marker.fetch_from() or has_new_token
   }
+
+  // ## The horizon
 
   // No timestamp, however far in the future, pulls the horizon into the lookback period.
   claim if succeeds {
-    result.marker.horizon <= max(marker.horizon, fetch.started_at - lookback)
+    after.horizon <= max(marker.horizon, fetch.started_at - lookback)
   }
 
-  // After a fetch that's neither full nor capped, the next one looks back to the horizon.
-  claim if not fetch.counts_as_full() and not is_capped {
-    succeeds and not result.has_more and result.marker.fetch_from() == result.marker.horizon
-  }
+  // The marker stays if the fetch may lack its very first timestamp, or is capped and begins pages.
+  spec stays = after.horizon == marker.horizon and after.fetch_from() == marker.fetch_from()
+  claim if succeeds and may_lack_first { stays and (after.is_paging() or after.run == marker.run) }
+  claim if is_capped and fetch.begins_pages(marker) { stays }
 
-  // If a fetch may lack its very first timestamp, the marker stays.
-  spec may_lack_first = fetch.may_lack(marker.fetch_from(), timestamp)
-  claim if succeeds and may_lack_first {
-    result.marker.horizon == marker.horizon
-      and result.marker.fetch_from() == marker.fetch_from()
-      and (result.marker.is_paging() or result.marker.run == marker.run)
-  }
-
-  // Any other brings the horizon up to date, and the last of a run's pages does so for them all.
-  claim if succeeds and not may_lack_first and not is_capped {
+  // An uncapped fetch that has its first timestamp brings the horizon up to date, and the last of a
+  // run's pages does so for them all.
+  claim if is_uncapped and not may_lack_first {
     every time: Moment {
       if fetch.has_reached(time, marker, timestamp)
           or (not result.has_more and marker.pages_reached() == time) {
-        result.marker.horizon >= min(time, marker.sweep_start(fetch.started_at)) - lookback
+        after.horizon >= min(time, run_start) - lookback
       }
     }
   }
 
-  // The horizon goes no further than that, so it waits for a source that has stalled.
-  claim if succeeds and not is_capped {
-    result.marker.horizon == marker.horizon or any time: Moment {
+  // An uncapped fetch takes it no further than that, so it waits for a source that has stalled.
+  claim if is_uncapped {
+    after.horizon == marker.horizon or any time: Moment {
       (fetch.has_reached(time, marker, timestamp)
           or (not result.has_more and marker.pages_reached() == time))
-        and result.marker.horizon == min(time, marker.sweep_start(fetch.started_at)) - lookback
+        and after.horizon == min(time, run_start) - lookback
     }
   }
 
-  // The marker also stays for a capped first page of an oldest-first source that has more pages.
-  claim if is_capped and fetch.begins_pages(marker) {
-    result.marker.horizon == marker.horizon and result.marker.fetch_from() == marker.fetch_from()
-  }
-
-  // Any other capped fetch counts only up to its last delivery.
+  // A capped fetch that has its first timestamp, and doesn't begin pages, brings the horizon up to
+  // date as far as its last delivery.
   claim if is_capped and not may_lack_first and not fetch.begins_pages(marker) {
     every time: Moment {
       if fetch.has_reached(time, marker, timestamp) {
-        every each in result.deliveries {
-          done = min(time, timestamp(each.item))
-          result.marker.horizon >= min(done, marker.sweep_start(fetch.started_at)) - lookback
+        every each in delivered {
+          after.horizon >= min(min(time, timestamp(each.item)), run_start) - lookback
         }
       }
     }
   }
 
-  claim if is_capped and result.marker.horizon != marker.horizon {
-    result.deliveries.any(each => result.marker.horizon <= timestamp(each.item) - lookback)
-      and any time: Moment {
-        fetch.has_reached(time, marker, timestamp)
-          and result.marker.horizon <= min(time, marker.sweep_start(fetch.started_at)) - lookback
-      }
-  }
-
-  // A capped fetch is asked for again, apart from what's now behind the horizon, and leaves its run
-  // as it was.
-  claim if is_capped {
-    result.marker.next_page() == marker.next_page()
-      and result.marker.fetch_from() == max(marker.fetch_from(), result.marker.horizon)
-  }
-
-  claim if is_capped {
-    result.marker.run?.started_at == marker.run?.started_at
-      and result.marker.is_paging() == marker.is_paging()
-      and result.marker.pages_reached() == marker.pages_reached()
-  }
-
-  // After any other, the next resumes at the first timestamp that may be incomplete, or else looks
-  // back.
-  claim if succeeds and not is_capped {
-    if result.has_more {
-      result.marker.fetch_from() >= marker.fetch_from()
-        and fetch.may_lack(result.marker.fetch_from(), timestamp)
-    } else {
-      result.marker.run is none and result.marker.fetch_from() == result.marker.horizon
+  // A capped fetch takes it no further than that.
+  claim if is_capped and after.horizon != marker.horizon {
+    delivered.any(each => after.horizon <= timestamp(each.item) - lookback) and any time: Moment {
+      fetch.has_reached(time, marker, timestamp)
+        and after.horizon <= min(time, run_start) - lookback
     }
   }
 
-  // While there's more, the marker holds the fetch's token, and where the first page was asked
-  // from.
-  claim if succeeds and not is_capped {
-    if result.has_more and fetch.has_token() {
-      result.marker.holds_token(fetch.next_token)
-        and result.marker.next_page()?.asked_from
-          == (marker.next_page()?.asked_from else marker.fetch_from())
+  // ## Where the next fetch starts
+
+  // The marker never passes a timestamp whose items may have been cut off.
+  claim if succeeds {
+    every time: Moment {
+      if time >= marker.fetch_from() and fetch.may_lack(time, timestamp) {
+        result.has_more and after.horizon <= after.fetch_from() <= time
+      }
+    }
+  }
+
+  // After an uncapped fetch, the next resumes at the first such timestamp. If there's none, the run
+  // is over, and it looks back to the horizon.
+  claim if is_uncapped {
+    if result.has_more {
+      after.fetch_from() >= marker.fetch_from() and fetch.may_lack(after.fetch_from(), timestamp)
     } else {
-      result.marker.next_page() is none
+      after.run is none and after.fetch_from() == after.horizon
+    }
+  }
+
+  // So it always looks back after a fetch that's neither full nor capped.
+  claim if not fetch.counts_as_full() and not is_capped {
+    succeeds and not result.has_more and after.fetch_from() == after.horizon
+  }
+
+  // A capped fetch is asked for again, apart from what's now behind the horizon.
+  claim if is_capped {
+    after.next_page() == marker.next_page()
+      and after.fetch_from() == max(marker.fetch_from(), after.horizon)
+  }
+
+  // ## Pages
+
+  // While there's more, the marker holds an uncapped fetch's token, and where the first page was
+  // asked from.
+  claim if is_uncapped {
+    if result.has_more and fetch.has_token() {
+      asked_from = marker.next_page()?.asked_from else marker.fetch_from()
+      after.holds_token(fetch.next_token) and after.next_page()?.asked_from == asked_from
+    } else {
+      after.next_page() is none
     }
   }
 
   // Only a token makes a run one of pages, which it then is until there's no more.
-  claim if succeeds and not is_capped {
-    result.marker.is_paging() == (result.has_more and (fetch.has_token() or marker.is_paging()))
+  claim if is_uncapped {
+    after.is_paging() == (result.has_more and (fetch.has_token() or marker.is_paging()))
   }
 
-  // Such a run keeps its start, and the newest timestamp that any of its pages has reached.
-  claim if succeeds and not is_capped and result.marker.is_paging() {
-    result.marker.run?.started_at == marker.sweep_start(fetch.started_at)
-  }
-
-  claim if succeeds and not is_capped and result.marker.is_paging() {
+  // A run of pages keeps its start, and the newest timestamp that any of them has reached.
+  claim if is_uncapped and after.is_paging() { after.run?.started_at == run_start }
+  claim if is_uncapped and after.is_paging() {
     every time: Moment {
       if fetch.has_reached(time, marker, timestamp) or marker.pages_reached() == time {
-        result.marker.pages_reached() is some(newest) and newest >= time
+        after.pages_reached() is some(newest) and newest >= time
       }
     }
   }
 
-  claim if succeeds and result.marker.pages_reached() is some(time) {
+  claim if succeeds and after.pages_reached() is some(time) {
     fetch.has_reached(time, marker, timestamp) or marker.pages_reached() == time
   }
+
+  // A capped fetch leaves its run as it was.
+  claim if is_capped {
+    after.run?.started_at == marker.run?.started_at
+      and after.is_paging() == marker.is_paging()
+      and after.pages_reached() == marker.pages_reached()
+  }
+
+  // ## The code
 
   var next = copy marker
   items = fetch.in_delivery_order(timestamp)
   picked = next.deliver(items, fetch.started_at, cap, identity, timestamp, version)
   spec unmoved = next
+  prove fetch.keeps_its_order(picked.deliveries, marker, identity, timestamp, version)
 
   times = fetch.items.map(timestamp)
   token = Token.of(fetch.next_token else "")
@@ -440,16 +424,6 @@ pub fn pick<Item: Copy + Owned, Id: Key + Copy + Owned, Version: Key + Copy + Ow
   // These steps put what the helpers found in the claims' terms.
   prove picked.is_capped
     == marker.has_waiting(fetch.items, picked.deliveries, identity, timestamp, version)
-  prove every index, each in picked.deliveries {
-    any place, item in fetch.items {
-      identical(each.item, item) and every other_place, other in fetch.items {
-        if fetch.is_ahead(other_place, place, timestamp) {
-          not marker.is_waiting(other, picked.deliveries[..index], identity, timestamp, version)
-        }
-      }
-    }
-  }
-
   prove every item in fetch.items {
     if marker.is_waiting(item, picked.deliveries, identity, timestamp, version) {
       picked.is_capped and not unmoved.seen.has((identity(item), version(item)))
@@ -874,7 +848,7 @@ fn Marker.paging_after(self, token: Token?, reached: Moment?) -> Paging? {
   }
 }
 
-// The claims above are written in terms of these definitions.
+// ## The definitions that the claims use
 
 pub spec fn Fetch.has_token(self) -> Bool { @next_token is some(token) and token.size > 0 }
 pub spec fn Fetch.counts_as_full(self) -> Bool { @is_full or @has_token() }
@@ -911,6 +885,27 @@ pub spec fn Fetch.is_ahead(
   other_time = timestamp(@items[other_place])
   if time != other_time { return time < other_time }
   if @order is :newest_first { place > other_place } else { place < other_place }
+}
+
+// Whether each delivery has a place in the fetch that doesn't overtake an unseen version, even if
+// they tie. So a version that's listed more than once is delivered at its first place.
+internal spec fn Fetch.keeps_its_order<Item: Owned, Id: Key + Copy + Owned, Version: Key + Copy + Owned>(
+  self,
+  deliveries: [Delivery<Item>],
+  marker: Marker<Id, Version>,
+  identity: pure fn(Item) -> Id,
+  timestamp: pure fn(Item) -> Moment,
+  version: pure fn(Item) -> Version,
+) -> Bool {
+  every index, each in deliveries {
+    any place, item in @items {
+      identical(each.item, item) and every other_place, other in @items {
+        if @is_ahead(other_place, place, timestamp) {
+          not marker.is_waiting(other, deliveries[..index], identity, timestamp, version)
+        }
+      }
+    }
+  }
 }
 
 // Whether a fetch shows that the source has got as far as a timestamp. That has to be one that's
