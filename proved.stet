@@ -5,13 +5,15 @@ import ./unseen { Batch, Cap, Fetch, Lookback, Marker, Stuck }
 
 pub data Row { id: Text, version: Int, time: Moment, body: Text }
 
-// The lookback and the cap may differ each time, and the job may drop its token before any fetch.
+// One turn of a job. The lookback and the cap may differ each time, and the job may drop its token
+// before any fetch.
 pub data Round {
+  // What the source answers, if it's asked.
   fetch: Fetch<Row>,
   lookback: Lookback,
   cap: Cap?,
   drops_token: Bool,
-  // Whether a `Job` that has kept its last fetch passes that again, in place of this one.
+  // Whether the job passes its last fetch again instead of asking, if it has kept that.
   passes_again: Bool,
 }
 
@@ -25,8 +27,8 @@ type Job {
   kept: Fetch<Row>? = none,
 }
 
-fn Job.new(start: Moment) -> Job {
-  Job { marker: Marker.new(start), asked_from: start, asked_at: start }
+fn Job.new(marker: Marker<Text, Int>) -> Job {
+  Job { marker, asked_from: marker.fetch_from(), asked_at: marker.fetch_from() }
 }
 
 // Returns the fetch that the job passes in a round. It's still `kept` unless the source was asked.
@@ -85,32 +87,29 @@ pub proof fn same_either_way(
 
 // Whatever the source returns, a version is delivered at most once, unless its timestamp moves.
 pub fn never_repeated(row: Row, start: Marker<Text, Int>, rounds: [Round]) -> Int {
-  proved require every round in rounds {
-    every other in round.fetch.items {
-      if other.is_same_version(row) { other.time == row.time }
-    }
-  }
+  proved require every round in rounds { row.keeps_its_time(round.fetch) }
 
   claim result <= 1
 
   spec key = (row.id, row.version)
-  var marker = copy start, times_delivered = 0
+  var job = Job.new(start), times_delivered = 0
   for round in rounds {
-    invariant times_delivered == 0 or (times_delivered == 1 and marker.rules_out(key, row.time))
+    invariant times_delivered == 0 or (times_delivered == 1 and job.marker.rules_out(key, row.time))
+    invariant if job.kept is some(fetch) { row.keeps_its_time(fetch) }
 
-    if round.drops_token { marker.drop_token() }
-    batch = poll(round.fetch, marker, round.lookback, round.cap) catch _ { continue }
+    fetch = job.next_fetch(round)
+    batch = poll(fetch, job.marker, round.lookback, round.cap) catch _ { continue }
     copies = batch.deliveries.count(each => each.item.is_same_version(row))
 
     // A version is delivered only if it wasn't ruled out.
     prove copies == batch.deliveries.count(each => (each.item.id, each.item.version) == key)
     prove copies <= 1
-    prove if copies > 0 { not marker.rules_out(key, row.time) }
+    prove if copies > 0 { not job.marker.rules_out(key, row.time) }
 
     // From then on it is.
     prove if copies > 0 { batch.marker.rules_out(key, row.time) }
     times_delivered += copies
-    marker = batch.marker
+    job.finish(fetch, batch)
   }
 
   times_delivered
@@ -123,31 +122,38 @@ pub fn repeated_only_once_forgotten(row: Row, start: Moment, rounds: [Round]) ->
   claim result
 
   spec key = (row.id, row.version)
-  var marker = Marker<Text, Int>.new(start), fetched = List<Row>()
+  var job = Job.new(Marker.new(start)), fetched = List<Row>()
   for round in rounds {
     invariant every time: Moment {
-      if time >= marker.horizon {
-        marker.rules_out(key, time) == row.is_among(fetched, since: time)
+      if time >= job.marker.horizon {
+        job.marker.rules_out(key, time) == row.is_among(fetched, since: time)
       }
     }
 
-    if round.drops_token { marker.drop_token() }
-    batch = poll(round.fetch, marker, round.lookback, round.cap) catch _ { continue }
-    is_due = row.is_among(round.fetch.items, since: marker.horizon)
-      and not row.is_among(fetched, since: marker.horizon)
+    fetch = job.next_fetch(round)
+    batch = poll(fetch, job.marker, round.lookback, round.cap) catch _ { continue }
+    horizon = job.marker.horizon
+    is_due = row.is_among(fetch.items, since: horizon) and not row.is_among(fetched, since: horizon)
     copies = batch.deliveries.count(each => each.item.is_same_version(row))
-    prove marker.rules_out(key, marker.horizon) == row.is_among(fetched, marker.horizon)
+    prove job.marker.rules_out(key, horizon) == row.is_among(fetched, horizon)
     if is_due and copies == 0 and round.ran_out_of_room(batch) {
-      marker = batch.marker
+      job.finish(fetch, batch)
       continue
     }
 
     if copies != if is_due { 1 } else { 0 } { return false }
-    fetched.extend(round.fetch.items)
-    marker = batch.marker
+    fetched.extend(fetch.items)
+    job.finish(fetch, batch)
   }
 
   true
+}
+
+// Whether a fetch has a row's version with no other timestamp than the row's.
+spec fn Row.keeps_its_time(self, fetch: Fetch<Row>) -> Bool {
+  every other in fetch.items {
+    if other.is_same_version(self) { other.time == @time }
+  }
 }
 
 fn Row.is_among(self, rows: [Row], since: Moment) -> Bool {
@@ -164,29 +170,30 @@ pub fn stays_small(row: Row, start: Moment, rounds: [Round]) -> ProofOnly<Bool> 
 
   spec key = (row.id, row.version)
   spec var has_stayed_small = true
-  var marker = Marker<Text, Int>.new(start), fetched = List<Row>()
+  var job = Job.new(Marker.new(start)), fetched = List<Row>()
   spec var run_started_at: Moment? = none
   for round in rounds {
-    invariant if marker.remembered(key) is some(time) { row.is_among(fetched, since: time) }
-    invariant every now: Moment { marker.sweep_start(now) >= min(now, run_started_at else now) }
+    invariant if job.marker.remembered(key) is some(time) { row.is_among(fetched, since: time) }
+    invariant every now: Moment {
+      job.marker.sweep_start(now) >= min(now, run_started_at else now)
+    }
 
-    if round.drops_token { marker.drop_token() }
-    fetch = round.fetch
-    batch = poll(fetch, marker, round.lookback, round.cap) catch _ { continue }
+    fetch = job.next_fetch(round)
+    batch = poll(fetch, job.marker, round.lookback, round.cap) catch _ { continue }
     fetched.extend(fetch.items)
     spec started_at = min(fetch.started_at, run_started_at else fetch.started_at)
 
-    spec may_lack_first = fetch.may_lack(marker.fetch_from(), other => other.time)
+    spec may_lack_first = fetch.may_lack(job.marker.fetch_from(), other => other.time)
     spec is_forgotten = batch.marker.remembered(key) is none
-    spec begins_pages = fetch.begins_pages(marker)
+    spec begins_pages = fetch.begins_pages(job.marker)
     spec last = batch.deliveries.size - 1
-    spec latest = if is_capped(fetch, marker, batch) and last >= 0 {
+    spec latest = if is_capped(fetch, job.marker, batch) and last >= 0 {
       min(batch.deliveries[last].item.time, started_at)
     } else {
       started_at
     }
 
-    prove marker.sweep_start(fetch.started_at) >= started_at
+    prove job.marker.sweep_start(fetch.started_at) >= started_at
 
     prove if batch.marker.remembered(key) is some(time) {
       time >= batch.marker.horizon and row.is_among(fetched, since: time)
@@ -199,10 +206,10 @@ pub fn stays_small(row: Row, start: Moment, rounds: [Round]) -> ProofOnly<Bool> 
 
     spec has_stayed_small = has_stayed_small
       and (may_lack_first
-        or (is_capped(fetch, marker, batch) and begins_pages)
+        or (is_capped(fetch, job.marker, batch) and begins_pages)
         or is_forgotten
         or is_recent)
-    spec run_started_at = if is_capped(fetch, marker, batch) {
+    spec run_started_at = if is_capped(fetch, job.marker, batch) {
       run_started_at
     } else if batch.has_more {
       started_at
@@ -210,7 +217,7 @@ pub fn stays_small(row: Row, start: Moment, rounds: [Round]) -> ProofOnly<Bool> 
       none
     }
 
-    marker = batch.marker
+    job.finish(fetch, batch)
   }
 
   proof_only(has_stayed_small)
@@ -221,7 +228,7 @@ pub fn stays_small(row: Row, start: Moment, rounds: [Round]) -> ProofOnly<Bool> 
 pub fn pages_are_asked_from_one_point(start: Moment, rounds: [Round]) -> Bool {
   claim result
 
-  var job = Job.new(start)
+  var job = Job.new(Marker.new(start))
   for round in rounds {
     invariant job.knows_its_point()
 
@@ -255,7 +262,7 @@ pub fn never_missed(
 
   claim succeeds and result
 
-  var job = Job.new(start)
+  var job = Job.new(Marker.new(start))
   for round in rounds {
     invariant job.is_on_track(row, shown_at)
 
@@ -298,7 +305,7 @@ pub fn never_missed_while_there(
 
   claim result
 
-  var job = Job.new(start), has_caught_up = false
+  var job = Job.new(Marker.new(start)), has_caught_up = false
   for round in rounds {
     invariant job.is_on_track(row, shown_at)
     invariant if has_caught_up { job.marker.fetch_from() <= row.time }
@@ -345,46 +352,56 @@ pub fn waits_for_a_stalled_source(
 ) -> Bool {
   proved require row.time >= start
   proved require every round in rounds {
-    round.lookback >= shortest
-      and round.fetch.started_at <= last_started_at
-      and every other in round.fetch.items {
-        other.time - row.time <= shortest or other.time > last_started_at
-      }
+    round.lookback >= shortest and has_stalled(round.fetch, row, shortest, last_started_at)
   }
 
   claim result
 
-  var marker = Marker<Text, Int>.new(start)
+  var job = Job.new(Marker.new(start))
   for round in rounds {
-    invariant marker.is_unseen((row.id, row.version), row.time)
+    invariant job.marker.is_unseen((row.id, row.version), row.time)
     invariant every key: (Text, Int) {
-      if marker.remembered(key) is some(time) {
+      if job.marker.remembered(key) is some(time) {
         time - row.time <= shortest or time > last_started_at
       }
     }
 
-    invariant if marker.pages_reached() is some(time) { time - row.time <= shortest }
+    invariant if job.marker.pages_reached() is some(time) { time - row.time <= shortest }
+    invariant if job.kept is some(fetch) { has_stalled(fetch, row, shortest, last_started_at) }
 
-    if round.drops_token { marker.drop_token() }
-    batch = poll(round.fetch, marker, round.lookback, round.cap) catch _ {
-      if round.fetch.items.has(row) { return false }
+    fetch = job.next_fetch(round)
+    batch = poll(fetch, job.marker, round.lookback, round.cap) catch _ {
+      if fetch.items.has(row) { return false }
       continue
     }
 
     if batch.deliveries.any(each => each.item.is_same_version(row)) { return true }
-    if round.fetch.items.has(row) and not round.ran_out_of_room(batch) { return false }
+    if fetch.items.has(row) and not round.ran_out_of_room(batch) { return false }
 
     // Nothing that the horizon can go by is more than a lookback after the row.
     prove every time: Moment {
-      if round.fetch.has_reached(time, marker, other => other.time) { time - row.time <= shortest }
+      if fetch.has_reached(time, job.marker, other => other.time) { time - row.time <= shortest }
     }
 
     prove batch.marker.horizon <= row.time
     if not batch.has_more and batch.marker.fetch_from() > row.time { return false }
-    marker = batch.marker
+    job.finish(fetch, batch)
   }
 
   true
+}
+
+// Whether a fetch started by `last_started_at`, and holds nothing more than a lookback newer than a
+// row, apart from what's still in the future then.
+spec fn has_stalled(
+  fetch: Fetch<Row>,
+  row: Row,
+  lookback: Lookback,
+  last_started_at: Moment,
+) -> Bool {
+  fetch.started_at <= last_started_at and every other in fetch.items {
+    other.time - row.time <= lookback or other.time > last_started_at
+  }
 }
 
 // If each page has a new token, until a last that isn't full, the job is never stuck and catches
