@@ -160,17 +160,16 @@ fn Row.is_among(self, rows: [Row], since: Moment) -> Bool {
   rows.any(other => other.is_same_version(self) and other.time >= since)
 }
 
-// The marker stays small, even in a backlog. Unless a fetch may lack its very first timestamp, the
-// marker then remembers nothing from more than one lookback before that fetch's newest item that
-// isn't in the future, or before the run of full fetches began, if that's earlier. If its cap
-// leaves some out, it counts only up to its last delivery, or not at all if it's an oldest-first
-// first page with a token.
+// The marker stays small, even in a backlog. After each fetch that lets it move, it remembers a
+// row's version only if that was fetched with a recent timestamp.
 pub fn stays_small(row: Row, start: Moment, rounds: [Round]) -> ProofOnly<Bool> {
   claim result
 
   spec key = (row.id, row.version)
   spec var has_stayed_small = true
   var job = Job.new(Marker.new(start)), fetched = List<Row>()
+
+  // The law keeps its own record of when the run began, and doesn't take the marker's word for it.
   spec var run_started_at: Moment? = none
   for round in rounds {
     invariant if job.marker.remembered(key) is some(time) { row.is_among(fetched, since: time) }
@@ -181,38 +180,24 @@ pub fn stays_small(row: Row, start: Moment, rounds: [Round]) -> ProofOnly<Bool> 
     fetch = job.next_fetch(round)
     batch = poll(fetch, job.marker, round.lookback, round.cap) catch _ { continue }
     fetched.extend(fetch.items)
-    spec started_at = min(fetch.started_at, run_started_at else fetch.started_at)
 
-    spec may_lack_first = fetch.may_lack(job.marker.fetch_from(), other => other.time)
-    spec is_forgotten = batch.marker.remembered(key) is none
-    spec begins_pages = fetch.begins_pages(job.marker)
-    spec last = batch.deliveries.size - 1
-    spec latest = if is_capped(fetch, job.marker, batch) and last >= 0 {
-      min(batch.deliveries[last].item.time, started_at)
-    } else {
-      started_at
-    }
-
-    prove job.marker.sweep_start(fetch.started_at) >= started_at
-
+    spec run_start = min(fetch.started_at, run_started_at else fetch.started_at)
+    prove job.marker.sweep_start(fetch.started_at) >= run_start
     prove if batch.marker.remembered(key) is some(time) {
       time >= batch.marker.horizon and row.is_among(fetched, since: time)
     }
 
-    spec is_recent = every other in fetch.items {
-      other.time > fetch.started_at
-        or row.is_among(fetched, since: min(other.time, latest) - round.lookback)
-    }
-
+    spec latest = counts_up_to(fetch, job.marker, batch, run_start)
     spec has_stayed_small = has_stayed_small
-      and (may_lack_first
-        or (is_capped(fetch, job.marker, batch) and begins_pages)
-        or is_forgotten
-        or is_recent)
+      and (holds_marker(fetch, job.marker, batch)
+        or batch.marker.remembered(key) is none
+        or row.is_recent(fetched, fetch, latest, round.lookback))
+
+    // A capped fetch neither begins nor ends a run.
     spec run_started_at = if is_capped(fetch, job.marker, batch) {
       run_started_at
     } else if batch.has_more {
-      started_at
+      run_start
     } else {
       none
     }
@@ -221,6 +206,46 @@ pub fn stays_small(row: Row, start: Moment, rounds: [Round]) -> ProofOnly<Bool> 
   }
 
   proof_only(has_stayed_small)
+}
+
+// Whether a fetch keeps the marker from moving. It does if it may lack its very first timestamp, or
+// if it's capped and begins pages.
+spec fn holds_marker(
+  fetch: Fetch<Row>,
+  marker: Marker<Text, Int>,
+  batch: Batch<Row, Text, Int>,
+) -> Bool {
+  fetch.may_lack(marker.fetch_from(), row => row.time)
+    or (is_capped(fetch, marker, batch) and fetch.begins_pages(marker))
+}
+
+// The latest time that a fetch's lookback period is counted from. That's when its run began, or the
+// timestamp of its last delivery if it's capped and that's earlier.
+spec fn counts_up_to(
+  fetch: Fetch<Row>,
+  marker: Marker<Text, Int>,
+  batch: Batch<Row, Text, Int>,
+  run_start: Moment,
+) -> Moment {
+  if is_capped(fetch, marker, batch) and batch.deliveries.last() is some(last) {
+    min(last.item.time, run_start)
+  } else {
+    run_start
+  }
+}
+
+// Whether a row's version has been fetched with a timestamp at most a lookback before a fetch's
+// newest item that isn't in the future, or before `latest` if that's earlier.
+spec fn Row.is_recent(
+  self,
+  fetched: [Row],
+  fetch: Fetch<Row>,
+  latest: Moment,
+  lookback: Lookback,
+) -> Bool {
+  every other in fetch.items {
+    other.time > fetch.started_at or @is_among(fetched, since: min(other.time, latest) - lookback)
+  }
 }
 
 // Each later page is asked for from the very point that its first page was, whether the job passes
