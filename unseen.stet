@@ -400,10 +400,7 @@ pub fn pick<Item: Copy + Owned, Id: Key + Copy + Owned, Version: Key + Copy + Ow
   // ## The code
 
   var next = copy marker
-  items = fetch.in_delivery_order(timestamp)
-  picked = next.deliver(items, fetch.started_at, cap, identity, timestamp, version)
-  spec unmoved = next
-  prove fetch.keeps_its_order(picked.deliveries, marker, identity, timestamp, version)
+  picked = next.deliver_fetch(fetch, cap, identity, timestamp, version)
 
   times = fetch.items.map(timestamp)
   token = Token.of(fetch.next_token else "")
@@ -415,33 +412,13 @@ pub fn pick<Item: Copy + Owned, Id: Key + Copy + Owned, Version: Key + Copy + Ow
 
   reached = marker.newest_reached(times, fetch.started_at)
   if picked.is_capped {
-    last = timestamp(picked.deliveries[picked.deliveries.size - 1].item)
+    last = picked.deliveries.last().map(each => timestamp(each.item))
     next.advance_capped(covered, reached, token, fetch.started_at, lookback, last)
   } else {
     next.advance(covered, reached, token, fetch.started_at, lookback)
   }
 
-  // These steps put what the helpers found in the claims' terms.
-  prove picked.is_capped
-    == marker.has_waiting(fetch.items, picked.deliveries, identity, timestamp, version)
-  prove every item in fetch.items {
-    if marker.is_waiting(item, picked.deliveries, identity, timestamp, version) {
-      picked.is_capped and not unmoved.seen.has((identity(item), version(item)))
-    } else {
-      unmoved.rules_out((identity(item), version(item)), timestamp(item))
-    }
-  }
-
-  prove every item in fetch.items {
-    if marker.is_waiting(item, picked.deliveries, identity, timestamp, version) {
-      every each in picked.deliveries { timestamp(each.item) <= timestamp(item) }
-    }
-  }
-
-  prove every each in picked.deliveries {
-    timestamp(each.item) <= timestamp(picked.deliveries[picked.deliveries.size - 1].item)
-  }
-
+  // These steps put `reached`, `token` and `covered` in the claims' terms.
   prove if reached is some(time) { fetch.has_reached(time, marker, timestamp) }
   prove every time: Moment {
     if fetch.has_reached(time, marker, timestamp) { reached is some(newest) and newest >= time }
@@ -456,6 +433,38 @@ pub fn pick<Item: Copy + Owned, Id: Key + Copy + Owned, Version: Key + Copy + Ow
     too_old: times.count(time => time < marker.horizon),
     has_more: picked.is_capped or covered is not :everything,
   }
+}
+
+// Delivers a fetch's items in order. Its claims put those of `deliver`, which are about the sorted
+// items, in terms of the fetch.
+fn Marker.deliver_fetch<Id: Key + Copy + Owned, Version: Key + Copy + Owned, Item: Copy + Owned>(
+  edit self,
+  fetch: Fetch<Item>,
+  cap: Cap?,
+  identity: pure fn(Item) -> Id,
+  timestamp: pure fn(Item) -> Moment,
+  version: pure fn(Item) -> Version,
+) -> Picked<Item> {
+  spec delivered = result.deliveries
+
+  claim result.is_capped
+    == (old self).has_waiting(fetch.items, delivered, identity, timestamp, version)
+  claim fetch.keeps_its_order(delivered, old self, identity, timestamp, version)
+  claim every each in delivered {
+    timestamp(each.item) <= timestamp(delivered[delivered.size - 1].item)
+  }
+
+  claim every item in fetch.items {
+    if (old self).is_waiting(item, delivered, identity, timestamp, version) {
+      result.is_capped
+        and not @seen.has((identity(item), version(item)))
+        and every each in delivered { timestamp(each.item) <= timestamp(item) }
+    } else {
+      @rules_out((identity(item), version(item)), timestamp(item))
+    }
+  }
+
+  @deliver(fetch.in_delivery_order(timestamp), fetch.started_at, cap, identity, timestamp, version)
 }
 
 // The items, oldest first. A source that's newest first is taken to list its ties that way too.
@@ -798,15 +807,16 @@ fn Marker.advance_capped(
   token: Token?,
   fetch_started_at: Moment,
   lookback: Lookback,
-  last: Moment,
+  last: Moment?,
 ) {
   // A first page may be passed again, and `fetch_from()` is the only record of where it was asked
   // from until the marker takes its token.
   begins_pages = covered is :before(_) and token is not none and @next_page() is none
   if begins_pages or covered is :nothing { return }
 
-  done = min(last, reached else return)
-  @move_horizon(min(@run_start(fetch_started_at), done) - lookback)
+  if reached is some(newest) and last is some(time) {
+    @move_horizon(min(@run_start(fetch_started_at), min(newest, time)) - lookback)
+  }
 }
 
 // When a fetch's run began, or else when the fetch itself did. Late arrivals can land behind a run
