@@ -1,6 +1,6 @@
 // Each limit that README.md gives advice on is shown here, and then a job that follows the advice.
 import random
-import unseen { Order, Stuck }
+import unseen { Cap, Order, Stuck }
 import ./helpers { Row, RowBatch, RowMarker, at, outcome, poll, row, six_rows, start }
 
 type Job {
@@ -16,8 +16,9 @@ fn Job.pass(
   items: List<Row>,
   is_full: Bool = false,
   next_token: Text? = none,
+  cap: Cap? = none,
 ) -> RowBatch {
-  batch = poll(@marker, items, @order, next_token, is_full, @now, @lookback)
+  batch = poll(@marker, items, @order, next_token, is_full, @now, @lookback, cap)
   @marker = batch.marker
   @delivered.extend(batch.deliveries.map(each => each.item))
   batch
@@ -240,5 +241,64 @@ test "a job that follows the advice loses just what left the feed, with a marker
     for held in max(0, minute - 19)..=minute { _ = expected.push_unique(held) }
     expect job.delivered.map(r => r.second / 60) == expected
     expect job.marker.horizon == at(max(0, minute - lookback_minutes) * 60)
+  }
+}
+
+// ## A kept fetch that's full, and has no token
+
+// Polls a source with a size limit, and passes each fetch again for as long as there's more.
+fn Job.poll_with_kept_fetches(edit self, rows: [Row], limit: Int, cap: Cap, follows_advice: Bool) {
+  loop {
+    items = copy oldest_first(rows, @marker.fetch_from()).first_items(limit)
+    is_full = items.size >= limit
+    var has_more = @pass(items, is_full, cap: cap).has_more
+    while has_more {
+      batch = @pass(items, is_full, cap: cap) catch stuck {
+        if not follows_advice { fail stuck }
+        break
+      }
+
+      has_more = batch.has_more
+    }
+
+    if not has_more { return }
+  }
+}
+
+test "a kept fetch is stuck once it's used up, and asking the source again gets the rest" {
+  var job = Job {}, rows = six_rows()
+  expect job.poll_with_kept_fetches(rows, limit: 4, cap: 2, follows_advice: false) fails Stuck {
+    at: at(400),
+  }
+
+  job.poll_with_kept_fetches(rows, limit: 4, cap: 2, follows_advice: true)
+  expect job.delivered == rows
+}
+
+type SmallCap = Int where 1 <= it <= 5
+
+test "a job that asks the source when a kept fetch is stuck gets each row once" (
+  seed: u32,
+  cap: SmallCap,
+) {
+  var rng = random.new(Int(seed)), job = Job {}, rows = List<Row>()
+  for _ in 0..10 {
+    job.now += 1 + rng.below(90)
+    for _ in 0..rng.below(8) {
+      // No more than three rows tie, which is fewer than a fetch holds.
+      second = job.now - rng.below(61)
+      if rows.count(r => r.second == second) < 3 { rows.push(row("{rows.size}", second)) }
+    }
+
+    job.poll_with_kept_fetches(rows, limit: 4, cap, follows_advice: true)
+    expect job.delivered.sorted_by(r => r.id) == rows.sorted_by(r => r.id)
+  }
+}
+
+test "that job is still told when the source itself is stuck" {
+  var job = Job {}
+  ties = List.filled_by(5, index => row("{index}", 100))
+  expect job.poll_with_kept_fetches(ties, limit: 4, cap: 2, follows_advice: true) fails Stuck {
+    at: at(100),
   }
 }
