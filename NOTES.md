@@ -40,11 +40,19 @@ There are none.
   them.
 - Versions are only compared for equality, so a return to one that's still remembered isn't delivered.
 - A shorter lookback applies even to what arrived behind a run of full fetches.
+- If a fetch's newest item is in the future, the horizon goes by the newest fetched or remembered
+  timestamp that isn't.
+- When a run that has had a token ends, the horizon moves to one lookback before the newest timestamp
+  that any of its pages reached, or before the run began if that's earlier. That's the only time that an
+  empty fetch moves it.
 - A run's pages are its first fetch with a token and all that follow, with a token or without.
   Earlier fetches of the run moved the horizon when they came, and aren't counted again at its end.
+- If the clock steps back between pages, their run counts as having begun at the earliest time.
 - A page that's stuck leaves the marker as it was, so it still holds its token, even if that page had
   none.
 - A fetch whose cap leaves deliveries out has to be made again, so it neither begins nor ends a run,
   and isn't yet one of its pages.
-- What a cap left out is judged by the marker of the batch that delivers it. So it's new if its item
-  has been forgotten by then, and outdated if another version has been re-dated past it.
+- Such a fetch moves the horizon like any other, but to no later than one lookback before its last
+  delivery. The point to fetch from moves only if the horizon passes it. Neither moves for a first page
+  with a token, unless it's newest first and reaches back past the point to fetch from.
+- A saved marker that holds an empty token is refused.
