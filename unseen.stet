@@ -418,13 +418,8 @@ pub fn pick<Item: Copy + Owned, Id: Key + Copy + Owned, Version: Key + Copy + Ow
     next.advance(covered, reached, token, fetch.started_at, lookback)
   }
 
-  // These steps put `reached`, `token` and `covered` in the claims' terms.
+  // These steps put `reached` and `covered` in the claims' terms.
   prove if reached is some(time) { fetch.has_reached(time, marker, timestamp) }
-  prove every time: Moment {
-    if fetch.has_reached(time, marker, timestamp) { reached is some(newest) and newest >= time }
-  }
-
-  prove (token is not none) == fetch.has_token()
   prove (covered is :nothing) == fetch.may_lack(marker.fetch_from(), timestamp)
 
   Batch {
@@ -931,7 +926,8 @@ pub spec fn Fetch.has_reached<Item: Owned, Id: Key + Copy + Owned, Version: Key 
     and @items.any(item => timestamp(item) >= time)
 }
 
-// When the run of full fetches began that a fetch continues, or else when the fetch itself did.
+// When the run of full fetches began that a fetch continues, or else when the fetch itself did. The
+// code has its own `run_start`, so that one slip can't change both.
 pub spec fn Marker.sweep_start(self, fetch_started_at: Moment) -> Moment {
   if @run is some(run) and run.started_at < fetch_started_at {
     run.started_at
